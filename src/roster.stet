@@ -1,0 +1,103 @@
+// The table of editions: a row for each, with its name in the first column and its traits in the
+// others. Other modules refer to an edition by its row, and to a trait by its column.
+import bitset { BitSet }
+import csv
+import unicode
+
+pub const name_column = 0
+
+// This line ends the table at the top of a source, so no edition can have it as its name.
+pub const end_marker = "---"
+
+pub data Edition { values: List<Text> }
+
+pub fn Edition.name(self) -> Str { @values[name_column] }
+
+// There's at least one edition, each has a value in every column, and no two share a name.
+pub type Roster { pub readonly columns: List<Text>, pub readonly editions: List<Edition> }
+
+// A mistake in a table or a source.
+pub data Mistake { line: Int, message: Text }
+
+pub fn parse(text: Str) -> Roster {
+  var reader = csv.reader(text, ',')
+  columns = next_row(edit reader) else fail Mistake { line: 1, message: "the table is empty" }
+  if problem_with_columns(columns) is some(message) { fail Mistake { line: reader.line, message } }
+
+  var editions = List<Edition>(), taken = Set<Text>()
+  while next_row(edit reader) is some(values) {
+    if problem_with_row(values, columns.size, edit taken) is some(message) {
+      fail Mistake { line: reader.line, message }
+    }
+
+    editions.push(Edition { values })
+  }
+
+  if editions.is_empty() {
+    fail Mistake { line: 1, message: "the table has no editions" }
+  }
+
+  Roster { columns, editions }
+}
+
+fn next_row(edit reader: csv.Reader) -> List<Text>? {
+  has_row = reader.next() catch e { fail Mistake { line: e.line, message: "{e.kind.message()}" } }
+  if not has_row { return none }
+  if reader.row.any(cell => cell.bytes.any(byte => byte < ' ' and byte != '\t')) {
+    fail Mistake { line: reader.line, message: "a cell has a line break or a control character" }
+  }
+
+  reader.row.map(cell => copy unicode.trim(cell))
+}
+
+fn problem_with_columns(columns: [Text]) -> Text? {
+  var seen = Set<Text>()
+  for column in columns {
+    if column.is_empty() or column == end_marker { return "a column has no name" }
+    if not seen.add(column) { return "two columns are called '{column}'" }
+  }
+
+  none
+}
+
+// An edition's name is also the name of its file. Some disks ignore case, so names do too.
+fn problem_with_row(values: [Text], column_count: Size, edit taken: Set<Text>) -> Text? {
+  if values.size != column_count {
+    return "expected {column_count.with_noun("cell", "cells")}, but found {values.size}"
+  }
+
+  name = values[name_column]
+  if name.is_empty() { return "an edition has no name" }
+  if name[0] is '.' | '-' or name.has('/') or name.has('\\') {
+    return "an edition's name can't have a slash, or begin with a dot or a dash: '{name}'"
+  }
+
+  if not taken.add(unicode.name_key(name)) { return "two editions are called '{name}'" }
+  none
+}
+
+pub fn Roster.to_csv(self) -> Text {
+  var writer = csv.Writer.for_programs(',', line_ending: :lf)
+  writer.write_row(@columns)
+  for edition in @editions { writer.write_row(edition.values) }
+  writer.take_text()
+}
+
+// Returns the rows of the editions that pass a test.
+pub fn Roster.rows_where(self, passes: fn(Edition) -> Bool) -> BitSet {
+  var rows = BitSet.new()
+  for row, edition in @editions {
+    if passes(edition) { rows.add(row) }
+  }
+
+  rows
+}
+
+pub fn Roster.all_rows(self) -> BitSet { @rows_where(_ => true) }
+
+// Returns the rows of the editions that have this value in this column.
+pub fn Roster.rows_with(self, column: Size, value: Str) -> BitSet {
+  @rows_where(edition => edition.values[column] == value)
+}
+
+pub fn Roster.column_named(self, name: Str) -> Size? { @columns.find_where(it => it == name) }

@@ -1,0 +1,40 @@
+test "a table is read with its cells trimmed, as a spreadsheet or a person writes it" {
+  roster = parse("\u{feff}edition, country\r\ngarden-uk, uk\r\n\r\nyachts,\"Korea, South\"\r\n")
+  expect roster.columns == ["edition", "country"]
+  expect roster.editions.map(edition => copy edition.name()) == ["garden-uk", "yachts"]
+  expect roster.rows_with(1, "Korea, South").list() == [1]
+  expect roster.all_rows().list() == [0, 1]
+  expect roster.column_named("country") == 1
+  expect roster.to_csv() == "edition,country\ngarden-uk,uk\nyachts,\"Korea, South\"\n"
+}
+
+fn mistake_in(text: Str) -> Text {
+  _ = parse(text) catch e { return "{e.line}: {e.message}" }
+  "none"
+}
+
+test "a mistake is reported with its line" {
+  expect mistake_in("") == "1: the table is empty"
+  expect mistake_in("edition,country\n") == "1: the table has no editions"
+  expect mistake_in("edition,,format\na,b,c") == "1: a column has no name"
+  expect mistake_in("edition,x,x\na,b,c") == "1: two columns are called 'x'"
+  expect mistake_in("edition,x\na,b\nc") == "3: expected 2 cells, but found 1"
+  expect mistake_in("edition,x\n,b") == "2: an edition has no name"
+  expect mistake_in("edition\nuk\nus\nUK") == "4: two editions are called 'UK'"
+  expect mistake_in("edition,x\na,\"b\nc\"") == "2: a cell has a line break or a control character"
+  expect mistake_in("edition,x\na,\"b").starts_with("2: ")
+}
+
+test "an edition's name can't lead out of a folder, or end the table" {
+  name = each("..", "a/b", "a\\b", "---")
+  expect mistake_in("edition\n{name}")
+    == "2: an edition's name can't have a slash, or begin with a dot or a dash: '{name}'"
+}
+
+test "a table that's accepted reads back the same" (column: Text, name: Text, value: Text) {
+  var writer = csv.Writer.for_programs(',')
+  writer.write_row([column, "trait"])
+  writer.write_row([name, value])
+  roster = parse(writer.take_text()) catch _ { return }
+  expect parse(roster.to_csv()) == roster
+}
