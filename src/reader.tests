@@ -1,0 +1,57 @@
+// The body begins on line 6.
+const header = "edition,country,format\na,uk,print\nb,uk,digital\nc,us,print\n---\n"
+
+fn expansions(body: Str) -> List<Text> {
+  parsed = parse(header + body)
+  parsed.roster.editions.map(edition => parsed.expand(edition))
+}
+
+test "an edition gets the first branch that accepts it" {
+  expect expansions(`<{if format = digital}D{elif country = uk}U{else}E{end}>`)
+    == ["<U>", "<D>", "<E>"]
+  expect expansions(`{if country = uk}U{if format = print}P{end}{end}.`) == ["UP.", "U.", "."]
+  expect expansions("") == ["", "", ""]
+}
+
+test "a tag that's alone on its line takes the line with it" {
+  expect expansions("A\n\{if country = uk}\nB\n  \{else} \r\nC\n\t\{end}")
+    == ["A\nB\n", "A\nB\n", "A\nC\n"]
+}
+
+test "a tag that shares its line leaves the line's spacing alone" {
+  expect expansions(" \{if country = uk}B\{end}\n") == [" B\n", " B\n", " \n"]
+  expect expansions(" \{if country = uk}\{}\nB\{end}") == [" \nB", " \nB", " "]
+}
+
+test "a doubled brace is a plain one, and a later --- is text" {
+  expect expansions(`{{a}{{{if country = us}{{{end}` + "\n---\n")[2] == `{a}{{` + "\n---\n"
+}
+
+fn mistake_in(text: Str) -> Text {
+  _ = parse(text) catch e { return "{e.line}: {e.message}" }
+  "none"
+}
+
+test "a mistake is reported with its line" {
+  expect mistake_in("Hello.\n") == "1: a source has to begin with a table and a line of ---"
+  expect mistake_in("edition\na\na\n---\n") == "3: two editions are called 'a'"
+  expect mistake_in(header + "A\n\{if country = uk}\nB\n") == `7: this {if} has no {end}`
+  expect mistake_in(header + "A\n\n\{end}\n") == `8: this tag has no {if} before it`
+  expect mistake_in(header + `{if country = uk}{else}{else}{end}`)
+    == `6: expected {end} after {else}`
+  expect mistake_in(header + "\n\{if country = fr}") == "7: no edition has 'fr' as its country"
+  expect mistake_in(header + "\{if country = uk\n}") == "6: expected '}' to end the tag"
+  expect mistake_in(header + `p { color: red }`)
+    == `6: expected if, elif, else or end after '{'. For a plain brace, write {{`
+  expect mistake_in(header + `{if country = uk}`.repeat(6000))
+    == "6: the conditions are nested too deeply"
+}
+
+test "a damaged source is read or refused, with no panic" (position: u16, new_byte: u8?) {
+  body = "A \{\{\n \{if country in (uk, \"us\") and format != print}\n\{}é\{else}\n\{end} \n"
+  var input = copy (header + body).bytes
+  index = Int(position) % input.size
+  if new_byte is some(byte) { input[index] = byte } else { input.truncate(index) }
+  text = input.utf8() else return
+  _ = mistake_in(text)
+}
