@@ -101,3 +101,8 @@ pub fn Roster.rows_with(self, column: Size, value: Str) -> BitSet {
 }
 
 pub fn Roster.column_named(self, name: Str) -> Size? { @columns.find_where(it => it == name) }
+
+// This column, if there is one, says which magazine an edition belongs to.
+pub fn Roster.title_column(self) -> Size? {
+  @columns.find_where(column => column.equals_no_case_ascii("title"))
+}
