@@ -1,4 +1,6 @@
 // What the tests of several modules share.
+import bitset { BitSet }
+import ./passage { Passage }
 import ./roster
 
 // Two magazines in three countries. Yachts has no Irish edition, and prints only in the UK.
@@ -16,3 +18,19 @@ pub const magazines_csv = """
   """
 
 pub fn magazines() -> roster.Roster { roster.parse(magazines_csv) }
+
+// Shows each passage's text and then its editions, as in "A.01 B.1".
+pub fn shown(passages: [Passage]) -> Text {
+  passages.map(it => it.text + it.editions.list().map(row => "{row}").join("")).join(" ")
+}
+
+// Reads what `shown` writes, if there are at most ten editions and the texts have no digits.
+pub fn passages_of(text: Str) -> List<Passage> {
+  text.split(' ').map(word => {
+    size = word.bytes.count(byte => not byte.is_digit())
+    Passage {
+      text: word[..size],
+      editions: BitSet.of(word[size..].bytes.map(byte => Size(byte - '0'))),
+    }
+  })
+}

@@ -1,0 +1,124 @@
+// Aligns the editions' sentences. An alignment is a list of passages, one for each sentence, in
+// which every edition finds its own sentences in order. It leaves out the spacing between them.
+import bitset { BitSet }
+import diff
+import extra/ucd/breaks
+import ./passage { Passage }
+
+pub const spacing = ascii_set(" \t\r\n")
+const byte_order_mark = "\u{feff}"
+
+// Splits a text at Unicode's sentence boundaries, which include every line break.
+pub fn sentences_of(text: Str) -> List<Str> {
+  var sentences = List<Str>()
+
+  // The mark is split off, so that it doesn't make the first sentence differ between copies.
+  if text.starts_with(byte_order_mark) { sentences.push(byte_order_mark) }
+  for padded in breaks.sentences(text.trim_prefix(byte_order_mark)) {
+    sentence = padded.trim_chars(spacing)
+    if not sentence.is_empty() { sentences.push(sentence) }
+  }
+
+  sentences
+}
+
+// Adds an edition that the alignment doesn't have yet.
+pub fn with_edition(take alignment: List<Passage>, edition: Size, text: Str) -> List<Passage> {
+  sentences = sentences_of(text)
+  partners = partners_of(alignment, sentences)
+  var merged = List<Passage>(), done = 0
+  for at, passage in take alignment {
+    partner = partners[at] else {
+      merged.push(passage)
+      continue
+    }
+
+    add_unshared(edit merged, sentences[done..partner], edition)
+    merged.push(passage)
+    merged[merged.size - 1].editions.add(edition)
+    done = partner + 1
+  }
+
+  add_unshared(edit merged, sentences[done..], edition)
+  merge_repeats(merged)
+}
+
+fn add_unshared(edit alignment: List<Passage>, sentences: [Str], edition: Size) {
+  for text in sentences {
+    alignment.push(Passage { text, editions: BitSet.of([edition]) })
+  }
+}
+
+// Returns the position in `sentences` that each passage is paired with, if any.
+fn partners_of(alignment: [Passage], sentences: [Str]) -> List<Size?> {
+  // A diff is only the shortest if it has few changes, so it isn't shown what can't be paired.
+  known = Set.of(sentences)
+  var positions = List<Size>(), candidates = List<Str>()
+  for at, passage in alignment {
+    if known.has(passage.text) {
+      positions.push(at)
+      candidates.push(passage.text)
+    }
+  }
+
+  var partners: List<Size?> = List.filled(alignment.size, none)
+  for change in diff.items(candidates, sentences) {
+    if change is :same(candidate, sentence) { partners[positions[candidate]] = sentence }
+  }
+
+  partners
+}
+
+// Joins passages that have the same text, wherever no edition's order keeps them apart. A diff
+// misses these, since it takes the alignment's order as fixed even between passages that no edition
+// has together.
+pub fn merge_repeats(take alignment: List<Passage>) -> List<Passage> {
+  var merged = List<Passage>(), holders = Map<Text, BitSet>()
+  for passage in take alignment {
+    edit earlier = holders.get_or_insert(passage.text, BitSet.new())
+    twin = find_twin(merged, passage, earlier)
+    earlier.add_all(passage.editions)
+    if twin is some(at) { join(edit merged, at, passage) } else { merged.push(passage) }
+  }
+
+  merged
+}
+
+// Finds a passage with the same text that needn't come before `passage`, which is next in line.
+// `holders` are the editions that have this text somewhere in the alignment.
+fn find_twin(alignment: [Passage], passage: Passage, holders: BitSet) -> Size? {
+  // These editions have a passage, here or later, that has to come before this one.
+  var bound = copy passage.editions
+  for at, earlier in reverse alignment {
+    if bound.has_all(holders) { return none }
+    if earlier.editions.has_any(bound) {
+      bound.add_all(earlier.editions)
+    } else if earlier.text == passage.text {
+      return at
+    }
+  }
+
+  none
+}
+
+// Joins `passage` to its twin, and moves whatever has to come before it ahead of them.
+fn join(edit alignment: List<Passage>, twin_at: Size, passage: Passage) {
+  var between = alignment.split_off(twin_at + 1)
+  var twin = alignment.remove(twin_at), bound = copy passage.editions
+  var before = List<Passage>(), after = List<Passage>()
+  while between.pop() is some(other) {
+    if other.editions.has_any(bound) {
+      bound.add_all(other.editions)
+      before.push(other)
+    } else {
+      after.push(other)
+    }
+  }
+
+  twin.editions.add_all(passage.editions)
+  before.reverse()
+  after.reverse()
+  alignment.append(before)
+  alignment.push(twin)
+  alignment.append(after)
+}

@@ -1,0 +1,54 @@
+import ./helpers { passages_of, shown }
+
+fn aligned(texts: [Text]) -> List<Passage> {
+  var alignment = List<Passage>()
+  for edition, text in texts { alignment = with_edition(alignment, edition, text) }
+  alignment
+}
+
+test "a text is split at the ends of sentences and lines" {
+  expect sentences_of("\u{feff} Title\r\n\r\nIt's £4.50, i.e. less.  \"Why?\" 安い。はい。")
+    == ["\u{feff}", "Title", "It's £4.50, i.e. less.", "\"Why?\"", "安い。", "はい。"]
+  expect sentences_of(" \n").is_empty()
+}
+
+test "a sentence is shared whatever spacing it has" {
+  expect shown(aligned(["A. B. C.", "A.\nC.\n", "A. D. C."])) == "A.012 B.0 D.2 C.012"
+}
+
+test "neighbors that vary independently are each written once" {
+  expect shown(aligned(["A. X.", "B. Y.", "A. Y.", "B. X."])) == "A.02 B.13 X.03 Y.12"
+}
+
+test "a sentence is repeated if the editions disagree about its place" {
+  expect shown(aligned(["A. B. C.", "B. C. A."])) == "A.0 B.01 C.01 A.1"
+}
+
+test "twins stay apart if a chain of other editions' passages orders them" {
+  expect shown(merge_repeats(passages_of("A0 B01 C12 A2"))) == "A0 B01 C12 A2"
+  expect shown(merge_repeats(passages_of("A0 B03 C12 A2"))) == "C12 A02 B03"
+}
+
+type Letter = a | b | c | d
+
+test "every edition finds its sentences in order" (editions: List<List<Letter>>) {
+  alignment = aligned(editions.map(letters => letters.map(it => copy it.name).join("\n")))
+  for row, letters in editions {
+    expect alignment.filter(it => it.editions.has(row)).map(it => it.text)
+      == letters.map(it => copy it.name)
+  }
+}
+
+test "no sentence is repeated if the editions agree on the order" (editions: List<[Bool; 8]>) {
+  texts = editions.map(has => {
+    var text = ""
+    for at in 0..8 {
+      if has[at] { text.add("Sentence {at}. ") }
+    }
+
+    text
+  })
+
+  alignment = aligned(texts)
+  expect Set.of(alignment.map(it => it.text)).size == alignment.size
+}
