@@ -106,3 +106,12 @@ pub fn Roster.column_named(self, name: Str) -> Size? { @columns.find_where(it =>
 pub fn Roster.title_column(self) -> Size? {
   @columns.find_where(column => column.equals_no_case_ascii("title"))
 }
+
+pub fn Roster.editions_in(self, rows: BitSet) -> List<read Edition> {
+  var editions = List<read Edition>()
+  for row, edition in @editions {
+    if rows.has(row) { editions.push(edition) }
+  }
+
+  editions
+}

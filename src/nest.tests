@@ -1,0 +1,46 @@
+import ./helpers { passages_of }
+import ./source { Source }
+import ./writer
+
+const header = "edition,country,format\na,uk,print\nb,uk,web\nc,us,print\nd,us,web\ne,ie,web\n"
+
+fn nested(passages: Str) -> Text {
+  editions = roster.parse(header)
+  source = Source { roster: editions, body: nest(passages_of(passages), editions) }
+  writer.write(source).trim_prefix(header + "---\n")
+}
+
+test "alternatives become one choice, with the largest last" {
+  expect nested("A01234 B01 C23 D4 E01234")
+    == `A{if country = ie}D{elif country = uk}B{else}C{end}E`
+  expect nested("B01 D4") == `{if country = ie}D{elif country = uk}B{end}`
+}
+
+test "a passage for part of a branch is nested, and tests only what's new" {
+  expect nested("A01 B234 C0") == `{if country = uk}A{if format = print}C{end}{else}B{end}`
+  expect nested("C0 A01 B234") == `{if country = uk}{if format = print}C{end}A{else}B{end}`
+}
+
+test "choices on different traits follow each other" {
+  expect nested("A01 B234 C02 D134")
+    == `{if country = uk}A{else}B{end}{if format = print}C{else}D{end}`
+}
+
+test "every edition gets just its own passages" (holders: List<[Bool; 5]>) {
+  editions = roster.parse(header)
+  var passages = List<Passage>()
+  for at, has in holders {
+    var rows = BitSet.new()
+    for row in 0..5 {
+      if has[row] { rows.add(row) }
+    }
+
+    if not rows.is_empty() { passages.push(Passage { text: "{at};", editions: rows }) }
+  }
+
+  source = Source { roster: editions, body: nest(passages, editions) }
+  for row, edition in editions.editions {
+    expect source.expand(edition)
+      == passages.filter(it => it.editions.has(row)).map(it => it.text).join("")
+  }
+}
