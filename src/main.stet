@@ -2,14 +2,21 @@
 import cli
 import io
 import system
+import ./folding
 import ./reader
-import ./roster { Mistake }
+import ./roster { Mistake, Roster }
 import ./source { Source }
 
 // Folds the editions of a text into one conditional source, and expands it again.
 type Command =
+  | fold(table: cli.File, folder: cli.File, Intake)  // make a source from the editions' copies
   | expand(source: cli.File, edition: Text, Output)  // print one edition's text
   | publish(source: cli.File, Publish)               // write every edition's text to a folder
+
+data Intake {
+  out: cli.File?,                // write to this file, and not to standard output
+  extension: Extension = "txt",  // each copy is FOLDER/EDITION.EXTENSION
+}
 
 data Output {
   out: cli.File?,  // write to this file, and not to standard output
@@ -24,6 +31,7 @@ type Extension = Text
   where not it.is_empty() and it[0] != '.' and not it.has('/'), "has to be a word such as html"
 
 Command is cli.Cli
+Intake is cli.Cli { out as "-o --out FILE" }
 Output is cli.Cli { out as "-o --out FILE" }
 Publish is cli.Cli { into as "--into FOLDER" }
 
@@ -32,9 +40,31 @@ data Refusal { message: Text }
 
 fn run(command: Command) {
   match command {
+    :fold(table_file, folder, options) =>
+      fold(table_file.path(), folder.path(), options.extension, options.out?.path())
     :expand(file, name, output) => expand(file.path(), name, output.out?.path())
     :publish(file, options) => publish(file.path(), options.into.path(), options.extension)
   }
+}
+
+fn fold(table_file: Path, folder: Path, extension: Str, out: Path?) {
+  (editions, copies) = read_editions(table_file, folder, extension, out)
+  io.save_or_print(out, add => add(folding.fold(editions, copies)))
+}
+
+// Reads a table and the copy for each of its rows, none of which may be `out`.
+fn read_editions(
+  table_file: Path,
+  folder: Path,
+  extension: Str,
+  out: Path?,
+) -> (Roster, List<Text>) {
+  text = io.read_text(table_file)
+  editions = roster.parse(text) catch mistake { fail refusal_for(table_file, mistake) }
+  files = copy_files(editions, folder, extension)
+  protect_inputs([table_file], out)
+  protect_inputs(files, out)
+  (editions, files.map(file => io.read_text(file)))
 }
 
 fn expand(source_file: Path, name: Str, out: Path?) {
@@ -55,7 +85,7 @@ fn publish(source_file: Path, folder: Path, extension: Str) {
   for row, edition in source.roster.editions { io.save(files[row], source.expand(edition)) }
 }
 
-fn copy_files(roster: roster.Roster, folder: Path, extension: Str) -> List<Path> {
+fn copy_files(roster: Roster, folder: Path, extension: Str) -> List<Path> {
   var files = List<Path>()
   for edition in roster.editions { files.push("{folder}/{edition.name()}.{extension}") }
   files

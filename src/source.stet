@@ -20,6 +20,9 @@ pub fn Source.expand(self, edition: Edition) -> Text {
   text
 }
 
+// Returns each edition's text, in the roster's order.
+pub fn Source.copies(self) -> List<Text> { @roster.editions.map(edition => @expand(edition)) }
+
 fn add_expansion(edit out: Text, nodes: [Node], edition: Edition) {
   for node in nodes {
     match node {
@@ -29,4 +32,24 @@ fn add_expansion(edit out: Text, nodes: [Node], edition: Edition) {
       }
     }
   }
+}
+
+// Returns true if every branch is taken by some edition.
+pub fn Source.uses_every_branch(self) -> Bool {
+  all_are_reached(@body, @roster.editions_in(@roster.all_rows()))
+}
+
+// `readers` are the editions that reach these nodes.
+fn all_are_reached(nodes: [Node], readers: [read Edition]) -> Bool {
+  for node in nodes {
+    :choice(branches) = node else continue
+    var others = copy readers
+    for branch in branches {
+      takers = others.filter(edition => branch.accepts(edition))
+      if takers.is_empty() or not all_are_reached(branch.body, takers) { return false }
+      others.retain(edition => not branch.accepts(edition))
+    }
+  }
+
+  true
 }

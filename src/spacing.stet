@@ -8,64 +8,61 @@ import bitset { BitSet }
 import ./align
 import ./passage { Passage }
 
-// `unread` has the part of each edition's text that isn't in `passages` yet, and `held` has the
-// editions whose spacing is being held back. `mid_line` has those of them that haven't ended their
-// line.
-type Layout { unread: List<Str>, held: BitSet, mid_line: BitSet, passages: List<Passage> = [] }
+type Layout {
+  unread: List<Str>,                // the part of each edition's text that isn't written yet
+  held: BitSet = BitSet.new(),      // the editions whose spacing is being held back
+  mid_line: BitSet = BitSet.new(),  // the editions that have begun a line and not ended it
+  passages: List<Passage> = [],
+}
 
 // Returns passages that add up to each edition's text exactly.
 pub fn with_spacing(alignment: [Passage], texts: [Text]) -> List<Passage> {
   everyone = BitSet.new().complement(texts.size)
-  var layout = Layout {
-    unread: texts.map(text => text[..]),
-    held: BitSet.new(),
-    mid_line: BitSet.new(),
-  }
-
-  layout.hold(everyone)
+  var layout = Layout { unread: texts.map(text => text[..]) }
+  layout.write_or_hold_spacing(everyone)
   for sentence in alignment {
-    layout.release(sentence.editions)
+    layout.write_all_spacing(sentence.editions)
     layout.write(sentence.text, sentence.editions)
-    layout.hold(sentence.editions)
+    layout.write_or_hold_spacing(sentence.editions)
   }
 
-  layout.release(everyone)
+  layout.write_all_spacing(everyone)
   layout.passages
 }
 
-fn Layout.hold(edit self, editions: BitSet) {
-  is_line_open = not @mid_line.is_empty()
+fn Layout.write_or_hold_spacing(edit self, editions: BitSet) {
   @held.add_all(editions)
-  @mid_line.add_all(editions)
 
-  // A line keeps its own line break, so that a whole optional line is written as one.
-  if not is_line_open and @shared_line_break(editions) is some(line_break) {
+  // A line that only these editions have keeps its own line break.
+  if editions.has_all(@mid_line) and @shared_line_break(editions) is some(line_break) {
     @write(line_break, editions)
-    @mid_line.clear()
   }
 
-  if @is_agreed() { @release(@held) }
+  gap = @agreed_gap() else return
+
+  // A line that others began too is ended for all of them at once.
+  if gap.has('\n') and not @held.has_all(@mid_line) { return }
+  @write(gap, replace(edit @held, BitSet.new()))
 }
 
-// Writes the spacing that's held for these editions.
-fn Layout.release(edit self, editions: BitSet) {
+fn Layout.write_all_spacing(edit self, editions: BitSet) {
   var groups = Map<Text, BitSet>()
   for edition in editions.iter() {
-    gap = @gap(edition)
-    if not gap.is_empty() { groups.get_or_insert(gap, BitSet.new()).add(edition) }
+    groups.get_or_insert(@gap(edition), BitSet.new()).add(edition)
   }
 
   for gap, group in groups { @write(gap, group) }
   @held.remove_all(editions)
-  @mid_line.remove_all(editions)
 }
 
 fn Layout.write(edit self, text: Str, editions: BitSet) {
+  if text.is_empty() { return }
   for edition in editions.iter() {
     @unread[edition] = @unread[edition].strip_prefix(text)
       else panic("an alignment has each edition's sentences in order")
   }
 
+  if text.ends_with("\n") { @mid_line.remove_all(editions) } else { @mid_line.add_all(editions) }
   if edit @passages.last() is some(last) and last.editions == editions {
     last.text.add(text)
   } else {
@@ -78,10 +75,16 @@ fn Layout.gap(self, edition: Size) -> Str {
   rest[..rest.skip(0, align.spacing)]
 }
 
-fn Layout.is_agreed(self) -> Bool {
-  first = @held.first_from(0) else return true
-  gap = @gap(first)
-  @held.iter().all(edition => @gap(edition) == gap)
+// Indentation goes with the sentence after it, so this leaves it out.
+fn Layout.gap_before_indent(self, edition: Size) -> Str {
+  gap = @gap(edition)
+  if gap.find_last('\n') is some(at) { return gap[..at + 1] }
+  if @mid_line.has(edition) { gap } else { "" }
+}
+
+fn Layout.agreed_gap(self) -> Text? {
+  gap = @gap_before_indent(try @held.first_from(0))
+  if @held.iter().all(edition => @gap_before_indent(edition) == gap) { gap } else { none }
 }
 
 fn Layout.shared_line_break(self, editions: BitSet) -> Text? {

@@ -28,6 +28,14 @@ test "the optional last lines of a paragraph keep their line breaks" {
   expect sketch(["A\nB\nC\n\nD", "A\n\nD"]) == "A/01 B/C/0 /D01"
 }
 
+test "alternatives at the end of a shared line share its line break" {
+  expect sketch(["A. B.\nD.", "A. C.\nD."]) == "A._01 B.0 C.1 /D.01"
+}
+
+test "an indented line keeps its indentation" {
+  expect sketch(["A\n  B\n  C\nD", "A\n  B\nD", "A\nD"]) == "A/012 __B/01 __C/0 D012"
+}
+
 test "copies that differ only in their spacing share their sentences" {
   expect sketch([" A. B.", "A.  B.\n"]) == "_0 A.01 _0 __1 B.01 /1"
 }

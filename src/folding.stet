@@ -1,0 +1,34 @@
+// Makes a source from the editions' copies.
+import ./align
+import ./arrange { arrange }
+import ./nest { nest }
+import ./passage { Passage }
+import ./reader
+import ./roster { Roster }
+import ./source { Source }
+import ./spacing { with_spacing }
+import ./writer
+
+// `copies` has a text for each row of the roster.
+pub fn fold(roster: Roster, copies: [Text]) -> Text {
+  require copies.size == roster.editions.size
+
+  var alignment = List<Passage>()
+  for edition, text in copies { alignment = align.with_edition(alignment, edition, text) }
+  compose(alignment, roster, copies)
+}
+
+// Every source is made here, and is read back and checked before anyone gets it.
+fn compose(take alignment: List<Passage>, roster: Roster, copies: [Text]) -> Text {
+  passages = with_spacing(arrange(alignment, copies.size), copies)
+  written = writer.write(Source { roster, body: nest(passages, roster) })
+  if not is_faithful(written, roster, copies) { panic("the new source failed its check") }
+  written
+}
+
+// Returns true if `written` is a source for just these editions, which gives each its copy and has
+// no branch that none of them reaches.
+fn is_faithful(written: Str, roster: Roster, copies: [Text]) -> Bool {
+  source = reader.parse(written) catch _ { return false }
+  source.roster == roster and source.copies() == copies and source.uses_every_branch()
+}
