@@ -1,0 +1,10 @@
+Yachts & Harbours
+
+Subscribe today and never miss an issue. A year costs $60.
+
+Your subscription includes:
+- twelve issues
+- the app, with every back issue
+- the yearly tide tables
+
+You can cancel at any time. Call us if you need help.

@@ -1,0 +1,3 @@
+edition,title,country,format
+baking-uk,baking,uk,print
+baking-ie-web,baking,ie,digital
