@@ -22,6 +22,18 @@ pub fn sentences_of(text: Str) -> List<Str> {
   sentences
 }
 
+// Returns the alignment that a source's passages amount to.
+pub fn of_passages(passages: [Passage]) -> List<Passage> {
+  var alignment = List<Passage>()
+  for passage in passages {
+    for text in sentences_of(passage.text) {
+      alignment.push(Passage { text, editions: passage.editions })
+    }
+  }
+
+  merge_repeats(alignment)
+}
+
 // Adds an edition that the alignment doesn't have yet.
 pub fn with_edition(take alignment: List<Passage>, edition: Size, text: Str) -> List<Passage> {
   sentences = sentences_of(text)
@@ -72,7 +84,7 @@ fn partners_of(alignment: [Passage], sentences: [Str]) -> List<Size?> {
 // Joins passages that have the same text, wherever no edition's order keeps them apart. A diff
 // misses these, since it takes the alignment's order as fixed even between passages that no edition
 // has together.
-pub fn merge_repeats(take alignment: List<Passage>) -> List<Passage> {
+fn merge_repeats(take alignment: List<Passage>) -> List<Passage> {
   var merged = List<Passage>(), holders = Map<Text, BitSet>()
   for passage in take alignment {
     edit earlier = holders.get_or_insert(passage.text, BitSet.new())

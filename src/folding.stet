@@ -1,4 +1,5 @@
-// Makes a source from the editions' copies.
+// Makes a source from the editions' copies, or from an earlier source.
+import bitset { BitSet }
 import ./align
 import ./arrange { arrange }
 import ./nest { nest }
@@ -16,6 +17,18 @@ pub fn fold(roster: Roster, copies: [Text]) -> Text {
   var alignment = List<Passage>()
   for edition, text in copies { alignment = align.with_edition(alignment, edition, text) }
   compose(alignment, roster, copies)
+}
+
+// Writes a source again, with new conditions and without the branches that nobody reaches. It
+// starts from the source's passages and not from its copies, to keep what an editor has shared by
+// hand.
+pub fn simplify(source: Source) -> Text {
+  compose(align.of_passages(source.passages()), source.roster, source.copies())
+}
+
+// Returns none if no edition would be left.
+pub fn retire(source: Source, rows: BitSet) -> Text? {
+  simplify(Source { roster: try source.roster.without(rows), body: source.body })
 }
 
 // Every source is made here, and is read back and checked before anyone gets it.

@@ -1,3 +1,4 @@
+import ./condition
 import ./helpers { magazines }
 
 const header = "edition,country\na,uk\nb,us\nc,ie\n---\n"
@@ -73,7 +74,113 @@ test "a correction that's made once reaches just the editions with that sentence
   written = fold(magazines(), copies)
   for at, bits in holders {
     expect written.count("Typo {at}.") == if bits == 0 { 0 } else { 1 }
-    expect reader.parse(written.replace("Typo {at}.", "Fixed.")).copies()
-      == copies.map(text => text.replace("Typo {at}.", "Fixed."))
   }
+
+  expect reader.parse(written.replace("Typo", "Fixed")).copies()
+    == copies.map(text => text.replace("Typo", "Fixed"))
+}
+
+fn retired(body: Str, rows: [Size]) -> Text? {
+  (try retire(reader.parse(header + body), BitSet.of(rows))).cut_text("---\n").1.map(it => copy it)
+}
+
+test "retiring drops branches, and conditions that everyone meets" {
+  body = `{if country = uk}A.{elif country = us}B.{else}C.{end}{if country != ie} D.{end}`
+  expect retired(body, [2]) == `{if country = uk}A. {else}B. {end}D.`
+  expect retired(body, [0, 2]) == "B. D."
+  expect retired(body, [0, 1, 2]) is none
+}
+
+test "a sentence is written once when the edition that kept it apart is retired" {
+  body = `{if country = uk}A. {end}{if country != us}B. {end}{if country != uk}C. {end}`
+    + `{if country = us}A. {end}`
+  expect simplify(reader.parse(header + body)).count("A.") == 2
+  expect retired(body, [2]) == `{if country = us}C. {end}A. {if country = uk}B. {end}`
+}
+
+test "part of a sentence that an editor has shared stays shared" {
+  expect retired(`Pay {if country = uk}£5{elif country = us}$6{else}€5{end}.`, [2])
+    == `Pay {if country = uk}£5{else}$6{end}.`
+}
+
+test "simplifying replaces a list by a trait, and drops what nobody reaches" {
+  source = reader.parse(header + `{if edition in (a, c)}A.{if edition = b}B.{end}{end}`)
+  expect simplify(source) == header + `{if country != us}A.{end}`
+}
+
+// A source as an editor might write it, with any conditions, whether or not they can be met.
+type Sketch = text(Piece) | choice(List<(Test, List<Sketch>)>, List<Sketch>)
+
+table Test | text: Str {
+  uk       | "country = uk"
+  abroad   | "country != uk"
+  print    | "format = print"
+  yachts   | "title = yachts"
+  listed   | "edition in (garden-ie, yachts-uk) or country = us and format = digital"
+}
+
+fn nodes_of(sketches: [Sketch]) -> List<source.Node> {
+  var nodes = List<source.Node>()
+  for sketch in sketches {
+    match sketch {
+      :text(piece) => nodes.push(:text(piece.text))
+      :choice(tested, otherwise) => {
+        var branches = List<source.Branch>()
+        for (kind, body) in tested {
+          branches.push(source.Branch {
+            condition: condition.parse(kind.text, magazines()),
+            body: nodes_of(body),
+          })
+        }
+
+        branches.push(source.Branch { condition: none, body: nodes_of(otherwise) })
+        nodes.push(:choice(branches))
+      }
+    }
+  }
+
+  nodes
+}
+
+// Marks each branch with a number, and returns how many there are.
+fn marked(written: Str) -> (Text, Int) {
+  var text = "", count = 0
+  for at, part in written.replace("\{\{", "").split('{').list() {
+    if at == 0 {
+      text.add(part)
+      continue
+    }
+
+    (tag, rest) = part.cut('}')
+    text.add("\{{tag}}")
+    if tag is not "" | "end" {
+      text.add("<{count}>")
+      count += 1
+    }
+
+    text.add(rest else panic("a tag is closed"))
+  }
+
+  (text, count)
+}
+
+test "the survivors keep their texts, and one of them reaches each branch" (
+  sketches: List<Sketch>,
+  leaving: u8,
+) {
+  before = Source { roster: magazines(), body: nodes_of(sketches) }
+  var rows = BitSet.new(), expected = List<Text>()
+  for row, text in before.copies() {
+    if ((leaving >> row) & 1) == 1 { rows.add(row) } else { expected.push(text) }
+  }
+
+  written = retire(before, rows) else {
+    expect leaving == 255
+    return
+  }
+
+  expect reader.parse(written).copies() == expected
+  (with_marks, count) = marked(written)
+  seen = reader.parse(with_marks).copies().join("")
+  for mark in 0..count { expect seen.contains("<{mark}>") }
 }

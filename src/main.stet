@@ -1,7 +1,9 @@
 // The command line, and all reading and writing of files.
+import bitset { BitSet }
 import cli
 import io
 import system
+import ./condition
 import ./folding
 import ./reader
 import ./roster { Mistake, Roster }
@@ -9,9 +11,11 @@ import ./source { Source }
 
 // Folds the editions of a text into one conditional source, and expands it again.
 type Command =
-  | fold(table: cli.File, folder: cli.File, Intake)  // make a source from the editions' copies
-  | expand(source: cli.File, edition: Text, Output)  // print one edition's text
-  | publish(source: cli.File, Publish)               // write every edition's text to a folder
+  | fold(table: cli.File, folder: cli.File, Intake)      // make a source from the copies
+  | expand(source: cli.File, edition: Text, Output)      // print one edition's text
+  | publish(source: cli.File, Publish)                   // write every edition to a folder
+  | retire(source: cli.File, names: List<Text>, Retire)  // drop editions or titles from a source
+  | simplify(source: cli.File, Output)                   // rewrite a source's conditions
 
 data Intake {
   out: cli.File?,                // write to this file, and not to standard output
@@ -27,12 +31,18 @@ data Publish {
   extension: Extension = "txt",  // each file is named EDITION.EXTENSION
 }
 
+data Retire {
+  matching: Text?,  // retire the editions that meet this condition, too
+  out: cli.File?,   // write to this file, which may be the source
+}
+
 type Extension = Text
   where not it.is_empty() and it[0] != '.' and not it.has('/'), "has to be a word such as html"
 
 Command is cli.Cli
 Intake is cli.Cli { out as "-o --out FILE" }
 Output is cli.Cli { out as "-o --out FILE" }
+Retire is cli.Cli { matching as "--where CONDITION", out as "-o --out FILE" }
 Publish is cli.Cli { into as "--into FOLDER" }
 
 // Something is wrong with what the command was given.
@@ -44,6 +54,10 @@ fn run(command: Command) {
       fold(table_file.path(), folder.path(), options.extension, options.out?.path())
     :expand(file, name, output) => expand(file.path(), name, output.out?.path())
     :publish(file, options) => publish(file.path(), options.into.path(), options.extension)
+    :retire(file, names, options) =>
+      rewrite(file.path(), options.out?.path(), source => retire(source, names, options.matching))
+    :simplify(file, output) =>
+      rewrite(file.path(), output.out?.path(), source => folding.simplify(source))
   }
 }
 
@@ -83,6 +97,55 @@ fn publish(source_file: Path, folder: Path, extension: Str) {
 
   io.make_folders(folder)
   for row, edition in source.roster.editions { io.save(files[row], source.expand(edition)) }
+}
+
+// Runs that rewrite a source in place take turns, so that neither loses the other's change.
+fn rewrite(source_file: Path, out: Path?, change: fn(Source) -> Text fails Refusal) {
+  if out is some(file) and io.is_same_file(source_file, file) {
+    io.update(file, contents => {
+      bytes = contents else fail io.error(file, :missing)
+      change(parse_source(source_file, bytes)).into_bytes()
+    })
+  } else {
+    written = change(parse_source(source_file, io.read(source_file)))
+    io.save_or_print(out, add => add(written))
+  }
+}
+
+fn retire(source: Source, names: [Text], matching: Text?) -> Text {
+  var rows = BitSet.new()
+  for name in names { rows.add_all(rows_called(name, source.roster)) }
+  if matching is some(text) { rows.add_all(rows_matching(text, source.roster)) }
+  if rows.is_empty() {
+    fail Refusal { message: "name an edition or a title, or use --where" }
+  }
+
+  folding.retire(source, rows) else fail Refusal { message: "that would retire every edition" }
+}
+
+fn rows_called(name: Str, editions: Roster) -> BitSet {
+  named = editions.rows_with(roster.name_column, name)
+  titled = editions.title_column().map(column => editions.rows_with(column, name)) else BitSet.new()
+  if named.is_empty() and titled.is_empty() {
+    fail Refusal { message: "no edition or title is called '{name}'" }
+  }
+
+  if named.is_empty() { return titled }
+  if titled.is_empty() or titled == named { return named }
+  fail Refusal { message: "'{name}' is both an edition and a title, so say which with --where" }
+}
+
+fn rows_matching(text: Str, editions: Roster) -> BitSet {
+  wanted = condition.parse(text, editions) catch e {
+    fail Refusal { message: "--where: {e.message}" }
+  }
+
+  rows = editions.rows_where(edition => wanted.holds(edition))
+  if rows.is_empty() {
+    fail Refusal { message: "--where: no edition meets the condition" }
+  }
+
+  rows
 }
 
 fn copy_files(roster: Roster, folder: Path, extension: Str) -> List<Path> {

@@ -1,5 +1,8 @@
 // These tests run the real main on a simulated machine.
-import server/scenarios { CommandResult, read_file, run_command, start_command, write_file }
+import server/scenarios {
+  CommandResult, check_all_or_nothing, check_concurrent, read_file, run_command, start_command,
+  write_file,
+}
 
 const table_text = """
   edition,title,country
@@ -111,4 +114,73 @@ test "a reader that goes away ends the tool with 141" with scenarios {
     process.close_output()
     expect process.wait_for_exit(1m) == 141
   })
+}
+
+const garden_source = """
+  edition,title,country
+  garden-uk,garden,uk
+  garden-us,garden,us
+  ---
+  Subscribe today. \{if country = uk}Pay £5.\{else}Pay $6.\{end}
+
+  """
+
+test "retire takes a title, an edition or a condition" with scenarios {
+  choice = each("yachts", "yachts-uk", "--where 'title != garden'", "yachts yachts-uk")
+  with_tool(() => {
+    expect run_command("retire page.src {choice}") == CommandResult { stdout: garden_source }
+    expect read_file("page.src") == source_text
+    expect run_command("retire page.src {choice} -o page.src") == CommandResult {}
+    expect read_file("page.src") == garden_source
+  })
+}
+
+test "retire refuses what's unknown, unclear or everything" with scenarios {
+  (choice, message) = each(
+    ("", "name an edition or a title, or use --where"),
+    ("yachts boats", "no edition or title is called 'boats'"),
+    ("yachts garden", "that would retire every edition"),
+    ("--where country=fr", "--where: no edition has 'fr' as its country"),
+    ("--where 'title=yachts and country=us'", "--where: no edition meets the condition"),
+  )
+  with_tool(() => {
+    expect run_command("retire page.src {choice} -o page.src") == refused(message)
+    expect read_file("page.src") == source_text
+  })
+}
+
+test "a name that's both an edition and a title has to mean one thing" with scenarios {
+  with_tool(() => {
+    write_file("both.src", "edition,title\na,a\na-us,a\nb,b\n---\nHi")
+    expect run_command("retire both.src a")
+      == refused("'a' is both an edition and a title, so say which with --where")
+    expect run_command("retire both.src b").stdout == "edition,title\na,a\na-us,a\n---\nHi"
+  })
+}
+
+test "simplify rewrites a list as a test on a trait" with scenarios {
+  with_tool(() => {
+    write_file("listed.src", source_text.replace("country = us", "edition = garden-us"))
+    expect run_command("simplify listed.src") == CommandResult { stdout: source_text }
+  })
+}
+
+table Concurrent | arguments: Str {
+  retire_title   | "retire page.src yachts -o page.src"
+  retire_edition | "retire page.src garden-us -o page.src"
+  simplify       | "simplify page.src -o page.src"
+  expand         | "expand page.src garden-us"
+}
+
+test "two commands at once act as if one ran after the other" (
+  first: Concurrent,
+  second: Concurrent,
+) with scenarios {
+  with_tool(() => check_concurrent(first.arguments, second.arguments))
+}
+
+test "whatever fails, a source is the old one or the new one" with scenarios {
+  with_tool(() => check_all_or_nothing("retire page.src yachts -o page.src", reads: [
+    "simplify page.src",
+  ]))
 }

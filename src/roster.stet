@@ -115,3 +115,13 @@ pub fn Roster.editions_in(self, rows: BitSet) -> List<read Edition> {
 
   editions
 }
+
+// Returns the roster without these rows, or none if that would leave it empty.
+pub fn Roster.without(self, rows: BitSet) -> Roster? {
+  var editions = List<Edition>()
+  for row, edition in @editions {
+    if not rows.has(row) { editions.push(edition) }
+  }
+
+  if editions.is_empty() { none } else { Roster { columns: @columns, editions } }
+}

@@ -1,5 +1,7 @@
 // A conditional source, and what it means for each edition.
+import bitset { BitSet }
 import ./condition { Condition }
+import ./passage { Passage }
 import ./roster { Edition, Roster }
 
 pub data Source { roster: Roster, body: List<Node> }
@@ -52,4 +54,27 @@ fn all_are_reached(nodes: [Node], readers: [read Edition]) -> Bool {
   }
 
   true
+}
+
+// Returns each text that some edition reaches, with the editions that do.
+pub fn Source.passages(self) -> List<Passage> {
+  var passages = List<Passage>()
+  add_passages(edit passages, @body, @roster.all_rows(), @roster)
+  passages
+}
+
+fn add_passages(edit out: List<Passage>, nodes: [Node], readers: BitSet, roster: Roster) {
+  for node in nodes {
+    match node {
+      :text(text) => out.push(Passage { text, editions: readers })
+      :choice(branches) => {
+        var others = copy readers
+        for branch in branches {
+          takers = BitSet.of(others.iter().filter(row => branch.accepts(roster.editions[row])))
+          if not takers.is_empty() { add_passages(edit out, branch.body, takers, roster) }
+          others.remove_all(takers)
+        }
+      }
+    }
+  }
 }
