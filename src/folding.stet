@@ -31,6 +31,19 @@ pub fn retire(source: Source, rows: BitSet) -> Text? {
   simplify(Source { roster: try source.roster.without(rows), body: source.body })
 }
 
+// `copies` has a text for each of the newcomers.
+pub fn add(source: Source, newcomers: Roster, copies: [Text]) -> Text {
+  require copies.size == newcomers.editions.size
+
+  roster = source.roster.joined(newcomers)
+  var alignment = align.of_passages(source.passages())
+  for at, text in copies {
+    alignment = align.with_edition(alignment, source.roster.editions.size + at, text)
+  }
+
+  compose(alignment, roster, source.copies() + copies)
+}
+
 // Every source is made here, and is read back and checked before anyone gets it.
 fn compose(take alignment: List<Passage>, roster: Roster, copies: [Text]) -> Text {
   passages = with_spacing(arrange(alignment, copies.size), copies)

@@ -184,3 +184,26 @@ test "the survivors keep their texts, and one of them reaches each branch" (
   seen = reader.parse(with_marks).copies().join("")
   for mark in 0..count { expect seen.contains("<{mark}>") }
 }
+
+fn added(body: Str, text: Str) -> Text {
+  newcomers = roster.parse("edition,country\nd,fr\n")
+  written = add(reader.parse(header + body), newcomers, [text])
+  written.trim_prefix(header.replace("---", "d,fr\n---"))
+}
+
+test "a new edition gets its own copy, and not what the old conditions would give it" {
+  body = `A. {if country != us}B. {end}C.`
+  expect added(body, "A. B. C.") == body
+  expect added(body, "A. C.") == `A. {if country in (uk, ie)}B. {end}C.`
+  expect added(body, "A. D. C.") == `A. {if country = fr}D. {elif country != us}B. {end}C.`
+}
+
+test "adding an edition leaves the others' texts alone" (
+  sketches: List<Sketch>,
+  pieces: List<Piece>,
+) {
+  before = Source { roster: magazines(), body: nodes_of(sketches) }
+  newcomers = roster.parse("edition,title,country,format\nbaking,baking,uk,print\n")
+  text = pieces.map(piece => piece.text).join("")
+  expect reader.parse(add(before, newcomers, [text])).copies() == before.copies() + [text]
+}

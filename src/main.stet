@@ -11,11 +11,12 @@ import ./source { Source }
 
 // Folds the editions of a text into one conditional source, and expands it again.
 type Command =
-  | fold(table: cli.File, folder: cli.File, Intake)      // make a source from the copies
-  | expand(source: cli.File, edition: Text, Output)      // print one edition's text
-  | publish(source: cli.File, Publish)                   // write every edition to a folder
+  | fold(table: cli.File, folder: cli.File, Intake)  // make a source from the copies
+  | expand(source: cli.File, edition: Text, Output)  // print one edition's text
+  | publish(source: cli.File, Publish)  // write every edition to a folder
+  | add(source: cli.File, table: cli.File, folder: cli.File, Intake)  // add new editions
   | retire(source: cli.File, names: List<Text>, Retire)  // drop editions or titles from a source
-  | simplify(source: cli.File, Output)                   // rewrite a source's conditions
+  | simplify(source: cli.File, Output)  // rewrite a source's conditions
 
 data Intake {
   out: cli.File?,                // write to this file, and not to standard output
@@ -54,6 +55,13 @@ fn run(command: Command) {
       fold(table_file.path(), folder.path(), options.extension, options.out?.path())
     :expand(file, name, output) => expand(file.path(), name, output.out?.path())
     :publish(file, options) => publish(file.path(), options.into.path(), options.extension)
+    :add(file, table_file, folder, options) => add_editions(
+      file.path(),
+      table_file.path(),
+      folder.path(),
+      options.extension,
+      options.out?.path(),
+    )
     :retire(file, names, options) =>
       rewrite(file.path(), options.out?.path(), source => retire(source, names, options.matching))
     :simplify(file, output) =>
@@ -64,6 +72,15 @@ fn run(command: Command) {
 fn fold(table_file: Path, folder: Path, extension: Str, out: Path?) {
   (editions, copies) = read_editions(table_file, folder, extension, out)
   io.save_or_print(out, add => add(folding.fold(editions, copies)))
+}
+
+fn add_editions(source_file: Path, table_file: Path, folder: Path, extension: Str, out: Path?) {
+  (newcomers, copies) = read_editions(table_file, folder, extension, out)
+  rewrite(source_file, out, source => {
+    folding.add(source, newcomers, copies) catch clash {
+      fail Refusal { message: "{table_file}: {clash.message}" }
+    }
+  })
 }
 
 // Reads a table and the copy for each of its rows, none of which may be `out`.

@@ -31,6 +31,8 @@ fn with_tool(scene: fn()) {
   scenarios.run(main, autostart: false, () => {
     write_file("page.src", source_text)
     write_file("editions.csv", table_text)
+    write_file("new.csv", "edition,title,country\ngarden-ie,garden,ie\n")
+    write_file("copies/garden-ie.txt", "Subscribe today. Pay €5.\n")
     for (name, text) in copies { write_file("copies/{name}.txt", text) }
     scene()
   })
@@ -165,9 +167,34 @@ test "simplify rewrites a list as a test on a trait" with scenarios {
   })
 }
 
+test "add takes new editions, whatever the order of their traits" with scenarios {
+  with_tool(() => {
+    write_file("garden.src", garden_source)
+    write_file("yachts.csv", "edition,country,title\nyachts-uk,uk,yachts\n")
+    expect run_command("add garden.src yachts.csv copies") == CommandResult { stdout: source_text }
+    expect run_command("add garden.src yachts.csv copies -o garden.src") == CommandResult {}
+    expect read_file("garden.src") == source_text
+  })
+}
+
+test "add refuses a name that's taken, and other columns" with scenarios {
+  with_tool(() => {
+    expect run_command("add page.src editions.csv copies -o page.src")
+      == refused("editions.csv: the source already has an edition called 'garden-uk'")
+    write_file(
+      "other.csv",
+      each("edition,title\ngarden-ie,a\n", "title,edition,country\ngarden-ie,a,b\n"),
+    )
+    expect run_command("add page.src other.csv copies -o page.src")
+      == refused("other.csv: the table needs the source's columns: edition, title, country")
+    expect read_file("page.src") == source_text
+  })
+}
+
 table Concurrent | arguments: Str {
   retire_title   | "retire page.src yachts -o page.src"
   retire_edition | "retire page.src garden-us -o page.src"
+  add            | "add page.src new.csv copies -o page.src"
   simplify       | "simplify page.src -o page.src"
   expand         | "expand page.src garden-us"
 }

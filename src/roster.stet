@@ -125,3 +125,27 @@ pub fn Roster.without(self, rows: BitSet) -> Roster? {
 
   if editions.is_empty() { none } else { Roster { columns: @columns, editions } }
 }
+
+// Why two tables can't be joined.
+pub data Clash { message: Text }
+
+// Returns this roster with the newcomers at its end. Their columns may be in another order.
+pub fn Roster.joined(self, newcomers: Roster) -> Roster {
+  if Set.of(newcomers.columns) != Set.of(@columns)
+      or newcomers.columns[name_column] != @columns[name_column] {
+    fail Clash { message: "the table needs the source's columns: {@columns.join(", ")}" }
+  }
+
+  order = @columns.map(name => newcomers.column_named(name) else panic("the columns are the same"))
+  taken = Set.of(@editions.map(edition => unicode.name_key(edition.name())))
+  var editions = copy @editions
+  for edition in newcomers.editions {
+    if taken.has(unicode.name_key(edition.name())) {
+      fail Clash { message: "the source already has an edition called '{edition.name()}'" }
+    }
+
+    editions.push(Edition { values: order.map(column => edition.values[column]) })
+  }
+
+  Roster { columns: @columns, editions }
+}
