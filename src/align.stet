@@ -34,9 +34,56 @@ pub fn of_passages(passages: [Passage]) -> List<Passage> {
   merge_repeats(alignment)
 }
 
+// The sentences that an editor has split by hand, with a tag inside them, and the parts of each.
+pub type Splits { parts: Map<Text, List<Text>> = Map() }
+
+pub fn Splits.of(alignment: [Passage], copies: [Text]) -> Splits {
+  var splits = Splits {}
+  for edition, text in copies {
+    var pieces = Deque<Str>()
+    for passage in alignment {
+      if passage.editions.has(edition) { pieces.push_back(passage.text) }
+    }
+
+    for sentence in sentences_of(text) {
+      parts = take_sentence(edit pieces, sentence)
+      if parts.size > 1 { splits.parts[sentence] = parts }
+    }
+  }
+
+  splits
+}
+
+// Removes the pieces that make up `sentence` from the front. The last may reach beyond it.
+fn take_sentence(edit pieces: Deque<Str>, sentence: Str) -> List<Text> {
+  var parts = List<Text>(), rest = sentence
+  while not rest.is_empty() {
+    piece = pieces.pop_front() else panic("an alignment has all of each edition's text")
+    size = min(piece.size, rest.size)
+    parts.push(rest[..size])
+    rest = rest[size..].trim_chars(spacing)
+    if size < piece.size { pieces.push_front(piece[size..].trim_chars(spacing)) }
+  }
+
+  parts
+}
+
 // Adds an edition that the alignment doesn't have yet.
-pub fn with_edition(take alignment: List<Passage>, edition: Size, text: Str) -> List<Passage> {
-  sentences = sentences_of(text)
+pub fn with_edition(
+  take alignment: List<Passage>,
+  edition: Size,
+  text: Str,
+  splits: Splits = Splits {},
+) -> List<Passage> {
+  var sentences = List<Str>()
+  for sentence in sentences_of(text) {
+    if splits.parts.get(sentence) is some(parts) {
+      for part in parts { sentences.push(part) }
+    } else {
+      sentences.push(sentence)
+    }
+  }
+
   partners = partners_of(alignment, sentences)
   var merged = List<Passage>(), done = 0
   for at, passage in take alignment {

@@ -37,11 +37,13 @@ pub fn add(source: Source, newcomers: Roster, copies: [Text]) -> Text {
 
   roster = source.roster.joined(newcomers)
   var alignment = align.of_passages(source.passages())
+  earlier = source.copies()
+  splits = align.Splits.of(alignment, earlier)
   for at, text in copies {
-    alignment = align.with_edition(alignment, source.roster.editions.size + at, text)
+    alignment = align.with_edition(alignment, earlier.size + at, text, splits)
   }
 
-  compose(alignment, roster, source.copies() + copies)
+  compose(alignment, roster, earlier + copies)
 }
 
 // Every source is made here, and is read back and checked before anyone gets it.

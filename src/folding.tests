@@ -86,7 +86,7 @@ fn retired(body: Str, rows: [Size]) -> Text? {
 
 test "retiring drops branches, and conditions that everyone meets" {
   body = `{if country = uk}A.{elif country = us}B.{else}C.{end}{if country != ie} D.{end}`
-  expect retired(body, [2]) == `{if country = uk}A. {else}B. {end}D.`
+  expect retired(body, [2]) == `{if country = uk}A.{else}B.{end} D.`
   expect retired(body, [0, 2]) == "B. D."
   expect retired(body, [0, 1, 2]) is none
 }
@@ -198,6 +198,11 @@ test "a new edition gets its own copy, and not what the old conditions would giv
   expect added(body, "A. D. C.") == `A. {if country = fr}D. {elif country != us}B. {end}C.`
 }
 
+test "a new edition shares a sentence that an editor has split" {
+  expect added(`Pay {if country = uk}£5{else}€5{end} a year. Thanks.`, "Pay €5 a year. Merci.")
+    == `Pay {if country = uk}£5{else}€5{end} a year. {if country = fr}Merci.{else}Thanks.{end}`
+}
+
 test "adding an edition leaves the others' texts alone" (
   sketches: List<Sketch>,
   pieces: List<Piece>,
@@ -205,5 +210,14 @@ test "adding an edition leaves the others' texts alone" (
   before = Source { roster: magazines(), body: nodes_of(sketches) }
   newcomers = roster.parse("edition,title,country,format\nbaking,baking,uk,print\n")
   text = pieces.map(piece => piece.text).join("")
+  expect reader.parse(add(before, newcomers, [text])).copies() == before.copies() + [text]
+}
+
+test "a newcomer with an existing edition's copy can be added, however its sentences are split" (
+  sketches: List<Sketch>,
+) {
+  before = Source { roster: magazines(), body: nodes_of(sketches) }
+  newcomers = roster.parse("edition,title,country,format\nbaking,baking,uk,print\n")
+  text = before.copies()[0]
   expect reader.parse(add(before, newcomers, [text])).copies() == before.copies() + [text]
 }

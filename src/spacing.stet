@@ -19,18 +19,41 @@ type Layout {
 pub fn with_spacing(alignment: [Passage], texts: [Text]) -> List<Passage> {
   everyone = BitSet.new().complement(texts.size)
   var layout = Layout { unread: texts.map(text => text[..]) }
-  layout.write_or_hold_spacing(everyone)
-  for sentence in alignment {
+  layout.write_or_hold_spacing(everyone, false)
+  awaiting = awaiting_alternatives(alignment)
+  for at, sentence in alignment {
     layout.write_all_spacing(sentence.editions)
     layout.write(sentence.text, sentence.editions)
-    layout.write_or_hold_spacing(sentence.editions)
+    layout.write_or_hold_spacing(sentence.editions, awaiting.has(at))
   }
 
   layout.write_all_spacing(everyone)
   layout.passages
 }
 
-fn Layout.write_or_hold_spacing(edit self, editions: BitSet) {
+// Returns the positions of the sentences that are followed by more of their alternatives, where
+// those have between them just the editions of a neighbor. Their spacing can then be shared.
+fn awaiting_alternatives(alignment: [Passage]) -> BitSet {
+  var awaiting = BitSet.new(), start = 0
+  while start < alignment.size {
+    var end = start + 1, taken = copy alignment[start].editions
+    while alignment.get(end) is some(next)
+        and (next.editions == alignment[end - 1].editions or not next.editions.has_any(taken)) {
+      taken.add_all(next.editions)
+      end += 1
+    }
+
+    if [start - 1, end].any(at => alignment.get(at) is some(it) and it.editions == taken) {
+      _ = awaiting.add_range(start, end - 1)
+    }
+
+    start = end
+  }
+
+  awaiting
+}
+
+fn Layout.write_or_hold_spacing(edit self, editions: BitSet, awaits_alternative: Bool) {
   @held.add_all(editions)
 
   // A line that only these editions have keeps its own line break.
@@ -38,6 +61,7 @@ fn Layout.write_or_hold_spacing(edit self, editions: BitSet) {
     @write(line_break, editions)
   }
 
+  if awaits_alternative { return }
   gap = @agreed_gap() else return
 
   // A line that others began too is ended for all of them at once.

@@ -32,6 +32,11 @@ test "alternatives at the end of a shared line share its line break" {
   expect sketch(["A. B.\nD.", "A. C.\nD."]) == "A._01 B.0 C.1 /D.01"
 }
 
+test "alternatives share the spacing after them" {
+  expect sketch(["B. D.", "C. D."]) == "B.0 C.1 _D.01"
+  expect sketch(["B\n\nD", "C\n\nD"]) == "B/0 C/1 /D01"
+}
+
 test "an indented line keeps its indentation" {
   expect sketch(["A\n  B\n  C\nD", "A\n  B\nD", "A\nD"]) == "A/012 __B/01 __C/0 D012"
 }
