@@ -13,6 +13,8 @@ const max_terms = 8
 // the roster's other editions.
 pub fn condition_for(wanted: Group, unwanted: Group, roster: Roster) -> Condition {
   require not wanted.is_empty() and not unwanted.is_empty()
+  claim every edition in wanted { result.holds(edition) }
+  claim every edition in unwanted { not result.holds(edition) }
 
   var best: List<Term> = [shortest_term(wanted, unwanted, roster)]
 
@@ -20,9 +22,14 @@ pub fn condition_for(wanted: Group, unwanted: Group, roster: Roster) -> Conditio
   // The part that's the best value is then kept for the next round.
   var terms = List<Term>(), remaining = copy wanted
   for _ in 1..max_terms {
+    invariant accepts_all(best, wanted) and accepts_none(best, unwanted)
+    invariant accepts_none(terms, unwanted)
+
     parts = likely_parts(remaining, unwanted, roster).map(it => shortest_term(it, unwanted, roster))
     for part in parts {
-      candidate = completed(terms + [part], remaining, unwanted, roster)
+      invariant accepts_all(best, wanted) and accepts_none(best, unwanted)
+
+      candidate = completed(terms + [part], wanted, unwanted, roster)
       if cost(candidate, roster) < cost(best, roster) { best = candidate }
     }
 
@@ -35,8 +42,35 @@ pub fn condition_for(wanted: Group, unwanted: Group, roster: Roster) -> Conditio
   Condition { terms: best }
 }
 
+spec fn accepts_all(terms: [Term], editions: Group) -> Bool {
+  every edition in editions {
+    any term in terms { term.holds(edition) }
+  }
+}
+
+spec fn accepts_none(terms: [Term], editions: Group) -> Bool {
+  every edition in editions {
+    every term in terms { not term.holds(edition) }
+  }
+}
+
+spec fn all_pass(clauses: [Clause], editions: Group) -> Bool {
+  every edition in editions {
+    every clause in clauses { clause.holds(edition) }
+  }
+}
+
+spec fn none_pass(clauses: [Clause], editions: Group) -> Bool {
+  every edition in editions {
+    any clause in clauses { not clause.holds(edition) }
+  }
+}
+
 // Adds a term for the wanted editions that `terms` miss.
 fn completed(take terms: List<Term>, wanted: Group, unwanted: Group, roster: Roster) -> List<Term> {
+  claim accepts_all(result, wanted)
+  claim if accepts_none(old terms, unwanted) { accepts_none(result, unwanted) }
+
   missed = wanted.filter(edition => not terms.any(term => term.holds(edition)))
   if not missed.is_empty() { terms.push(shortest_term(missed, unwanted, roster)) }
   terms
@@ -77,10 +111,14 @@ fn likely_parts(wanted: Group, unwanted: Group, roster: Roster) -> List<List<rea
 
 // Returns a term that accepts all of `wanted` and none of `unwanted`.
 fn shortest_term(wanted: Group, unwanted: Group, roster: Roster) -> Term {
+  claim all_pass(result.clauses, wanted) and none_pass(result.clauses, unwanted)
+
   var best = term_from([], wanted, unwanted, roster)
 
   // Some clause has to reject the first unwanted edition, so try starting with each that can.
   for column in 0..roster.columns.size {
+    invariant all_pass(best.clauses, wanted) and none_pass(best.clauses, unwanted)
+
     start = clause_on(column, wanted, unwanted.first_items(1)) else continue
     term = term_from([start], wanted, unwanted, roster)
     if term_cost(term, roster) < term_cost(best, roster) { best = term }
@@ -92,8 +130,16 @@ fn shortest_term(wanted: Group, unwanted: Group, roster: Roster) -> Term {
 
 // Adds whichever clause rejects the most for its cost, until no unwanted edition is accepted.
 fn term_from(take clauses: List<Clause>, wanted: Group, unwanted: Group, roster: Roster) -> Term {
+  proved require all_pass(clauses, wanted)
+  claim all_pass(result.clauses, wanted) and none_pass(result.clauses, unwanted)
+
   var accepted = accepted_by(clauses, unwanted)
   while not accepted.is_empty() {
+    invariant all_pass(clauses, wanted)
+    invariant every edition in unwanted {
+      accepted.has(edition) or any clause in clauses { not clause.holds(edition) }
+    }
+
     clause = best_clause(wanted, accepted, roster)
     accepted.retain(edition => clause.holds(edition))
     clauses.push(clause)
@@ -102,6 +148,8 @@ fn term_from(take clauses: List<Clause>, wanted: Group, unwanted: Group, roster:
   // Later clauses often do some of an earlier one's work, so each is made again for what the others
   // leave to it. That moves it to the end, or drops it.
   for _ in 0..clauses.size {
+    invariant all_pass(clauses, wanted) and none_pass(clauses, unwanted)
+
     column = clauses.remove(0).column
     if clause_on(column, wanted, accepted_by(clauses, unwanted)) is some(clause) {
       clauses.push(clause)
@@ -118,8 +166,14 @@ fn accepted_by(clauses: [Clause], editions: Group) -> List<read Edition> {
 }
 
 fn best_clause(wanted: Group, unwanted: Group, roster: Roster) -> Clause {
+  claim every edition in wanted { result.holds(edition) }
+
   var best: Clause? = none, best_gain = 0.0
   for column in 0..roster.columns.size {
+    invariant if best is some(chosen) {
+      every edition in wanted { chosen.holds(edition) }
+    }
+
     clause = clause_on(column, wanted, unwanted) else continue
     rejected = unwanted.count(edition => not clause.holds(edition))
     gain = F64(rejected) / F64(clause_cost(clause, roster))
@@ -135,6 +189,16 @@ fn best_clause(wanted: Group, unwanted: Group, roster: Roster) -> Clause {
 // Returns the shortest clause on this column that accepts all of `wanted`, and as few of `unwanted`
 // as it can. Returns none if that's all of them.
 fn clause_on(column: Size, wanted: Group, unwanted: Group) -> Clause? {
+  claim if result is some(clause) {
+    every edition in wanted { clause.holds(edition) }
+  }
+
+  claim every edition in unwanted {
+    if every other in wanted { other.values.get(column) != edition.values.get(column) } {
+      result is some(clause) and not clause.holds(edition)
+    }
+  }
+
   allowed = values_in(column, wanted)
   others = values_in(column, unwanted).difference(allowed)
   if others.is_empty() { return none }
@@ -143,6 +207,14 @@ fn clause_on(column: Size, wanted: Group, unwanted: Group) -> Clause? {
 }
 
 fn values_in(column: Size, editions: Group) -> Set<Text> {
+  claim every edition in editions {
+    column < edition.values.size and result.has(edition.values[column])
+  }
+
+  claim every value in result {
+    any edition in editions { edition.values[column] == value }
+  }
+
   var values = Set<Text>()
   for edition in editions { values.add(edition.values[column]) }
   values
