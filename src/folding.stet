@@ -6,13 +6,14 @@ import ./nest { nest }
 import ./passage { Passage }
 import ./reader
 import ./roster { Roster }
-import ./source { Source }
+import ./source { Source, text_for }
 import ./spacing { with_spacing }
 import ./writer
 
 // `copies` has a text for each row of the roster.
 pub fn fold(roster: Roster, copies: [Text]) -> Text {
   require copies.size == roster.editions.size
+  claim is_faithful(result, roster, copies)
 
   var alignment = List<Passage>()
   for edition, text in copies { alignment = align.with_edition(alignment, edition, text) }
@@ -23,17 +24,27 @@ pub fn fold(roster: Roster, copies: [Text]) -> Text {
 // starts from the source's passages and not from its copies, to keep what an editor has shared by
 // hand.
 pub fn simplify(source: Source) -> Text {
+  claim is_faithful(result, source.roster, source.copies())
+
   compose(align.of_passages(source.passages()), source.roster, source.copies())
 }
 
 // Returns none if no edition would be left.
 pub fn retire(source: Source, rows: BitSet) -> Text? {
+  claim (result is none) == (source.roster.without(rows) is none)
+  claim if result is some(written) and source.roster.without(rows) is some(survivors) {
+    is_faithful(written, survivors, survivors.editions.map(edition => source.expand(edition)))
+  }
+
   simplify(Source { roster: try source.roster.without(rows), body: source.body })
 }
 
 // `copies` has a text for each of the newcomers.
 pub fn add(source: Source, newcomers: Roster, copies: [Text]) -> Text {
   require copies.size == newcomers.editions.size
+  claim if succeeds {
+    is_faithful(result, source.roster.joined(newcomers), source.copies() + copies)
+  }
 
   roster = source.roster.joined(newcomers)
   var alignment = align.of_passages(source.passages())
@@ -48,6 +59,8 @@ pub fn add(source: Source, newcomers: Roster, copies: [Text]) -> Text {
 
 // Every source is made here, and is read back and checked before anyone gets it.
 fn compose(take alignment: List<Passage>, roster: Roster, copies: [Text]) -> Text {
+  claim is_faithful(result, roster, copies)
+
   passages = with_spacing(arrange(alignment, copies.size), copies)
   written = writer.write(Source { roster, body: nest(passages, roster) })
   if not is_faithful(written, roster, copies) { panic("the new source failed its check") }
@@ -57,6 +70,14 @@ fn compose(take alignment: List<Passage>, roster: Roster, copies: [Text]) -> Tex
 // Returns true if `written` is a source for just these editions, which gives each its copy and has
 // no branch that none of them reaches.
 fn is_faithful(written: Str, roster: Roster, copies: [Text]) -> Bool {
+  claim if result {
+    reader.parse(written) returns source
+      and source.roster == roster
+      and every row, edition in roster.editions {
+        text_for(source.body, edition) == copies[row].bytes
+      }
+  }
+
   source = reader.parse(written) catch _ { return false }
   source.roster == roster and source.copies() == copies and source.uses_every_branch()
 }

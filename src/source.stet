@@ -16,7 +16,21 @@ pub fn Branch.accepts(self, edition: Edition) -> Bool {
   if @condition is some(condition) { condition.holds(edition) } else { true }
 }
 
+// What these nodes mean for an edition.
+pub spec fn text_for(nodes: [Node], edition: Edition) -> [u8] {
+  nodes.flat_map(node => match node {
+    :text(text) => text.bytes
+    :choice(branches) => if branches.find_where(branch => branch.accepts(edition)) is some(at) {
+      text_for(branches[at].body, edition)
+    } else {
+      []
+    }
+  })
+}
+
 pub fn Source.expand(self, edition: Edition) -> Text {
+  claim result.bytes == text_for(@body, edition)
+
   var text = ""
   add_expansion(edit text, @body, edition)
   text
@@ -26,7 +40,11 @@ pub fn Source.expand(self, edition: Edition) -> Text {
 pub fn Source.copies(self) -> List<Text> { @roster.editions.map(edition => @expand(edition)) }
 
 fn add_expansion(edit out: Text, nodes: [Node], edition: Edition) {
-  for node in nodes {
+  claim out.bytes == (old out).bytes + text_for(nodes, edition)
+
+  for done, node in nodes {
+    invariant out.bytes == (old out).bytes + text_for(nodes[..done], edition)
+
     match node {
       :text(text) => out.add(text)
       :choice(branches) => if branches.find_where(branch => branch.accepts(edition)) is some(at) {
