@@ -1,19 +1,33 @@
 // Turns a list of passages into nested choices, each branch with its condition.
 import bitset { BitSet }
 import ./condition { Condition }
-import ./passage { Passage }
+import ./passage { Passage, text_in }
 import ./roster { Roster }
 import ./search
-import ./source { Branch, Node }
+import ./source { Branch, Node, text_for }
 
 pub fn nest(passages: [Passage], roster: Roster) -> List<Node> {
+  // Every edition gets just the passages that are marked as its own, in order.
+  claim every row, edition in roster.editions {
+    text_for(result, edition) == text_in(passages, row)
+  }
+
   nodes_for(passages, roster.all_rows(), roster)
 }
 
 // `readers` are the editions that reach these nodes.
 fn nodes_for(passages: [Passage], readers: BitSet, roster: Roster) -> List<Node> {
+  claim every row, edition in roster.editions {
+    if readers.has(row) { text_for(result, edition) == text_in(passages, row) }
+  }
+
   var nodes = List<Node>(), at = 0
   while at < passages.size {
+    invariant 0 <= at <= passages.size
+    invariant every row, edition in roster.editions {
+      if readers.has(row) { text_for(nodes, edition) == text_in(passages[..at], row) }
+    }
+
     if passages[at].editions.has_all(readers) {
       nodes.push(:text(passages[at].text))
       at += 1
@@ -27,6 +41,12 @@ fn nodes_for(passages: [Passage], readers: BitSet, roster: Roster) -> List<Node>
   nodes
 }
 
+spec fn covers(groups: [BitSet], passages: [Passage]) -> Bool {
+  every passage in passages {
+    any group in groups { group.has_all(passage.editions) }
+  }
+}
+
 // Makes a branch for each group. A condition only has to reject the editions that no earlier branch
 // has taken, and a branch that takes all of those needs none.
 fn branches_for(
@@ -35,17 +55,54 @@ fn branches_for(
   readers: BitSet,
   roster: Roster,
 ) -> List<Branch> {
+  proved require covers(groups, passages)
+  claim every row, edition in roster.editions {
+    if readers.has(row) {
+      if result.find_where(branch => branch.accepts(edition)) is some(at) {
+        text_for(result[at].body, edition) == text_in(passages, row)
+      } else {
+        text_in(passages, row).is_empty()
+      }
+    }
+  }
+
   var branches = List<Branch>(), others = copy readers
-  for group in groups {
+  for done, group in groups {
+    invariant every row, edition in roster.editions {
+      if readers.has(row) {
+        if branches.find_where(branch => branch.accepts(edition)) is some(at) {
+          text_for(branches[at].body, edition) == text_in(passages, row)
+        } else {
+          others.has(row) and every earlier in groups[..done] { not earlier.has(row) }
+        }
+      }
+    }
+
     others.remove_all(group)
-    body = nodes_for(passages.filter(passage => passage.editions.has_any(group)), group, roster)
+    body = nodes_for(passages_for(group, passages), group, roster)
     branches.push(Branch { condition: condition_for(group, others, roster), body })
   }
 
   branches
 }
 
+fn passages_for(group: BitSet, passages: [Passage]) -> List<Passage> {
+  claim every row: Int {
+    if group.has(row) { text_in(result, row) == text_in(passages, row) }
+  }
+
+  passages.filter(passage => passage.editions.has_any(group))
+}
+
 fn condition_for(wanted: BitSet, unwanted: BitSet, roster: Roster) -> Condition? {
+  claim (result is none) == unwanted.is_empty()
+  claim if result is some(condition) {
+    every row, edition in roster.editions {
+      (if wanted.has(row) { condition.holds(edition) })
+        and (if unwanted.has(row) { not condition.holds(edition) })
+    }
+  }
+
   if unwanted.is_empty() { return none }
   search.condition_for(roster.editions_in(wanted), roster.editions_in(unwanted), roster)
 }
@@ -54,9 +111,13 @@ fn condition_for(wanted: BitSet, unwanted: BitSet, roster: Roster) -> Condition?
 // branches. A choice starts with one layer of alternatives. It takes in each further layer that
 // fits inside its branches, or has a passage that they all fit inside.
 fn plan_choice(passages: [Passage], readers: BitSet) -> (Size, List<BitSet>) {
+  claim result.0 <= passages.size and covers(result.1, passages[..result.0])
+
   var groups = first_layer(passages, readers)
   var size = groups.size
   loop {
+    invariant size <= passages.size and covers(groups, passages[..size])
+
     layer = first_layer(passages[size..], readers)
     if layer.is_empty() { break }
     if not layer.all(inner => groups.any(group => group.has_all(inner))) {
@@ -74,6 +135,9 @@ fn plan_choice(passages: [Passage], readers: BitSet) -> (Size, List<BitSet>) {
 
 // Returns the editions of the first passages, for as long as those are alternatives to each other.
 fn first_layer(passages: [Passage], readers: BitSet) -> List<BitSet> {
+  claim result.size <= passages.size
+  claim every at, editions in result { identical(editions, passages[at].editions) }
+
   var layer = List<BitSet>(), taken = BitSet.new()
   for passage in passages {
     if passage.editions.has_all(readers) or passage.editions.has_any(taken) { break }

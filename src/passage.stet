@@ -3,3 +3,8 @@ import bitset { BitSet }
 
 // `editions` holds rows of the roster.
 pub data Passage { text: Text, editions: BitSet }
+
+// The text of the edition in this row.
+pub spec fn text_in(passages: [Passage], row: Int) -> [u8] {
+  passages.flat_map(passage => if passage.editions.has(row) { passage.text.bytes } else { [] })
+}

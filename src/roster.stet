@@ -93,7 +93,11 @@ pub fn Roster.rows_where(self, passes: fn(Edition) -> Bool) -> BitSet {
   rows
 }
 
-pub fn Roster.all_rows(self) -> BitSet { @rows_where(_ => true) }
+pub fn Roster.all_rows(self) -> BitSet {
+  claim every row in 0..@editions.size { result.has(row) }
+
+  BitSet.new().complement(@editions.size)
+}
 
 // Returns the rows of the editions that have this value in this column.
 pub fn Roster.rows_with(self, column: Size, value: Str) -> BitSet {
@@ -108,6 +112,10 @@ pub fn Roster.title_column(self) -> Size? {
 }
 
 pub fn Roster.editions_in(self, rows: BitSet) -> List<read Edition> {
+  claim every row, edition in @editions {
+    if rows.has(row) { result.has(edition) }
+  }
+
   var editions = List<read Edition>()
   for row, edition in @editions {
     if rows.has(row) { editions.push(edition) }
