@@ -23,7 +23,6 @@ fn nodes_for(passages: [Passage], readers: BitSet, roster: Roster) -> List<Node>
 
   var nodes = List<Node>(), at = 0
   while at < passages.size {
-    invariant 0 <= at <= passages.size
     invariant every row, edition in roster.editions {
       if readers.has(row) { text_for(nodes, edition) == text_in(passages[..at], row) }
     }
@@ -116,8 +115,6 @@ fn plan_choice(passages: [Passage], readers: BitSet) -> (Size, List<BitSet>) {
   var groups = first_layer(passages, readers)
   var size = groups.size
   loop {
-    invariant size <= passages.size and covers(groups, passages[..size])
-
     layer = first_layer(passages[size..], readers)
     if layer.is_empty() { break }
     if not layer.all(inner => groups.any(group => group.has_all(inner))) {

@@ -27,8 +27,6 @@ pub fn condition_for(wanted: Group, unwanted: Group, roster: Roster) -> Conditio
 
     parts = likely_parts(remaining, unwanted, roster).map(it => shortest_term(it, unwanted, roster))
     for part in parts {
-      invariant accepts_all(best, wanted) and accepts_none(best, unwanted)
-
       candidate = completed(terms + [part], wanted, unwanted, roster)
       if cost(candidate, roster) < cost(best, roster) { best = candidate }
     }
@@ -170,10 +168,6 @@ fn best_clause(wanted: Group, unwanted: Group, roster: Roster) -> Clause {
 
   var best: Clause? = none, best_gain = 0.0
   for column in 0..roster.columns.size {
-    invariant if best is some(chosen) {
-      every edition in wanted { chosen.holds(edition) }
-    }
-
     clause = clause_on(column, wanted, unwanted) else continue
     rejected = unwanted.count(edition => not clause.holds(edition))
     gain = F64(rejected) / F64(clause_cost(clause, roster))

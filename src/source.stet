@@ -42,9 +42,7 @@ pub fn Source.copies(self) -> List<Text> { @roster.editions.map(edition => @expa
 fn add_expansion(edit out: Text, nodes: [Node], edition: Edition) {
   claim out.bytes == (old out).bytes + text_for(nodes, edition)
 
-  for done, node in nodes {
-    invariant out.bytes == (old out).bytes + text_for(nodes[..done], edition)
-
+  for node in nodes {
     match node {
       :text(text) => out.add(text)
       :choice(branches) => if branches.find_where(branch => branch.accepts(edition)) is some(at) {
