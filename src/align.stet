@@ -2,25 +2,8 @@
 // which every edition finds its own sentences in order. It leaves out the spacing between them.
 import bitset { BitSet }
 import diff
-import extra/ucd/breaks
 import ./passage { Passage }
-
-pub const spacing = ascii_set(" \t\r\n")
-const byte_order_mark = "\u{feff}"
-
-// Splits a text at Unicode's sentence boundaries, which include every line break.
-pub fn sentences_of(text: Str) -> List<Str> {
-  var sentences = List<Str>()
-
-  // The mark is split off, so that it doesn't make the first sentence differ between copies.
-  if text.starts_with(byte_order_mark) { sentences.push(byte_order_mark) }
-  for padded in breaks.sentences(text.trim_prefix(byte_order_mark)) {
-    sentence = padded.trim_chars(spacing)
-    if not sentence.is_empty() { sentences.push(sentence) }
-  }
-
-  sentences
-}
+import ./sentences { sentences_of, spacing }
 
 // Returns the alignment that a source's passages amount to.
 pub fn of_passages(passages: [Passage]) -> List<Passage> {

@@ -6,12 +6,6 @@ fn aligned(texts: [Text]) -> List<Passage> {
   alignment
 }
 
-test "a text is split at the ends of sentences and lines" {
-  expect sentences_of("\u{feff} Title\r\n\r\nIt's £4.50, i.e. less.  \"Why?\" 安い。はい。")
-    == ["\u{feff}", "Title", "It's £4.50, i.e. less.", "\"Why?\"", "安い。", "はい。"]
-  expect sentences_of(" \n").is_empty()
-}
-
 test "a sentence is shared whatever spacing it has" {
   expect shown(aligned(["A. B. C.", "A.\nC.\n", "A. D. C."])) == "A.012 B.0 D.2 C.012"
 }

@@ -5,8 +5,8 @@
 // before its next sentence, or as soon as they all agree. That gives `A.{if …} B.{end}` and one
 // shared line break, where the plain way would need a condition on the spacing alone.
 import bitset { BitSet }
-import ./align
 import ./passage { Passage }
+import ./sentences
 
 type Layout {
   unread: List<Str>,                // the part of each edition's text that isn't written yet
@@ -96,7 +96,7 @@ fn Layout.write(edit self, text: Str, editions: BitSet) {
 
 fn Layout.gap(self, edition: Size) -> Str {
   rest = @unread[edition]
-  rest[..rest.skip(0, align.spacing)]
+  rest[..rest.skip(0, sentences.spacing)]
 }
 
 // Indentation goes with the sentence after it, so this leaves it out.

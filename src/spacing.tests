@@ -1,3 +1,4 @@
+import ./align
 import ./arrange { arrange }
 import ./helpers { shown }
 

@@ -1,0 +1,59 @@
+// Splits a text into sentences. A wrong guess here only changes how much editions can share.
+import unicode
+
+pub const spacing = ascii_set(" \t\r\n")
+
+const byte_order_mark = "\u{feff}"
+const abbreviations: List<Text> = ["Dr.", "Mr.", "Mrs.", "Ms.", "Prof.", "St."]
+
+// Returns the sentences without the spacing around them. A line break always ends one.
+pub fn sentences_of(text: Str) -> List<Str> {
+  var sentences = List<Str>()
+
+  // The mark is split off, so that it doesn't make the first sentence differ between copies.
+  if text.starts_with(byte_order_mark) { sentences.push(byte_order_mark) }
+  for line in text.trim_prefix(byte_order_mark).split('\n') {
+    var rest = line.trim_chars(spacing)
+    while not rest.is_empty() {
+      size = first_sentence_size(rest)
+      sentences.push(rest[..size])
+      rest = rest[size..].trim_chars(spacing)
+    }
+  }
+
+  sentences
+}
+
+// A stop ends a sentence if a space follows it. Scripts with a wide stop don't use spaces.
+type Mark = stop | wide_stop | closer | other
+
+table mark_of(char: Char) -> Mark {
+  '.' or '!' or '?' or '…' or '؟' or '।' => :stop
+  '。' or '！' or '？'                   => :wide_stop
+  '"' or '\'' or ')' or ']' or '”' or '’' or '»' or '」' or '』' or '）' => :closer
+  else                                   => :other
+}
+
+fn first_sentence_size(line: Str) -> Size {
+  var at = 0, previous = Mark.other
+  for char in line.chars {
+    mark = mark_of(char)
+    if mark is :other {
+      if previous is :wide_stop { return at }
+      if previous is :stop and char is ' ' | '\t' and not runs_on(line[..at], line[at..]) {
+        return at
+      }
+    }
+
+    if mark is not :closer { previous = mark }
+    at += char.utf8_size()
+  }
+
+  line.size
+}
+
+fn runs_on(before: Str, after: Str) -> Bool {
+  last_word = before.cut_last(' ').1 else before
+  (next, _) = after.trim_chars(spacing).decode_char(0) else return false
+  abbreviations.has(last_word) or unicode.is_lower(next)
+}

@@ -1,0 +1,20 @@
+test "a text is split at the ends of sentences and lines" {
+  expect sentences_of("\u{feff} Title\r\n\r\nIt's £4.50, i.e. less.  \"Why?\" 安い。はい。")
+    == ["\u{feff}", "Title", "It's £4.50, i.e. less.", "\"Why?\"", "安い。", "はい。"]
+  expect sentences_of(" \n").is_empty()
+}
+
+test "a stop inside a sentence doesn't end it" {
+  text =
+    each("Ask Dr. Lee.", "See a.example/b?c now!", "Wait... éh?!", "<p>Hello!</p>", "「安い。」")
+  expect sentences_of(text) == [text[..]]
+}
+
+test "only spacing is left out" (text: Text) {
+  sentences = sentences_of(text)
+  expect sentences.all(
+    sentence => not sentence.is_empty() and sentence.trim_chars(spacing) == sentence
+  )
+  expect sentences.join("").bytes.filter(byte => not spacing.has(byte))
+    == text.bytes.filter(byte => not spacing.has(byte))
+}
