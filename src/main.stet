@@ -19,7 +19,7 @@ type Command =
   | simplify(source: cli.File, Output)  // rewrite a source's conditions
 
 data Intake {
-  out: cli.File?,                // write to this file, and not to standard output
+  out: cli.File?,                // write the source to this file, and not to standard output
   extension: Extension = "txt",  // each copy is FOLDER/EDITION.EXTENSION
 }
 
@@ -34,7 +34,7 @@ data Publish {
 
 data Retire {
   matching: Text?,  // retire the editions that meet this condition, too
-  out: cli.File?,   // write to this file, which may be the source
+  out: cli.File?,   // write the source to this file, and not to standard output
 }
 
 type Extension = Text

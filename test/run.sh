@@ -1,9 +1,21 @@
 #!/bin/sh
-# Tries the built program, $PROGRAM, in an empty folder.
+# Takes the example through every command of the built program, $PROGRAM, in an empty folder.
 set -eu
+example=$(dirname "$0")/../example
 
-printf 'edition,country\na,uk\nb,us\n---\nHello. {if country = uk}Pay £5.{else}Pay $6.{end}\n' > page.src
+"$PROGRAM" fold "$example/editions.csv" "$example/copies" -o page.src
+"$PROGRAM" expand page.src garden-ie | cmp - "$example/copies/garden-ie.txt"
+"$PROGRAM" simplify page.src | cmp - page.src
+cp page.src before.src
+
+"$PROGRAM" add page.src "$example/new-editions.csv" "$example/copies" -o page.src
 "$PROGRAM" publish page.src --into pages
-printf 'Hello. Pay £5.\n' | cmp - pages/a.txt
-"$PROGRAM" expand page.src b | cmp - pages/b.txt
+diff -r pages "$example/copies"
+[ "$(grep -c 'never miss an issue' page.src)" = 1 ]
+
+"$PROGRAM" retire page.src baking | cmp - before.src
+
+"$PROGRAM" retire page.src garden baking --where 'country = us' > last.src
+tail -n +4 last.src | cmp - "$example/copies/yachts-uk.txt"
+
 "$PROGRAM" --help | grep -q usage
