@@ -14,6 +14,8 @@ fn Run.is_ready(self) -> Bool { @arrived == @size }
 type Schedule { runs: List<Run> = [], unplaced: List<Deque<Size>>, reached: List<Size> = [] }
 
 pub fn arrange(take alignment: List<Passage>, edition_count: Size) -> List<Passage> {
+  require alignment.all(passage => passage.fits(edition_count))
+
   var schedule = Schedule { unplaced: List.filled(edition_count, Deque<Size>()) }
   for passage in take alignment { schedule.add(passage) }
   for edition in 0..edition_count { schedule.arrive(edition) }

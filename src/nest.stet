@@ -7,6 +7,8 @@ import ./search
 import ./source { Branch, Node, text_for }
 
 pub fn nest(passages: [Passage], roster: Roster) -> List<Node> {
+  require passages.all(passage => passage.fits(roster.editions.size))
+
   // Every edition gets just the passages that are marked as its own, in order.
   claim every row, edition in roster.editions {
     text_for(result, edition) == text_in(passages, row)

@@ -4,6 +4,11 @@ import bitset { BitSet }
 // `editions` holds rows of the roster.
 pub data Passage { text: Text, editions: BitSet }
 
+// Returns true if some edition has the passage, and all that do are in a roster of this size.
+pub fn Passage.fits(self, edition_count: Size) -> Bool {
+  @editions.last() is some(row) and row < edition_count
+}
+
 // The text of the edition in this row.
 pub spec fn text_in(passages: [Passage], row: Int) -> [u8] {
   passages.flat_map(passage => if passage.editions.has(row) { passage.text.bytes } else { [] })
