@@ -1,5 +1,5 @@
 import ./condition
-import ./helpers { magazines }
+import ./helpers { magazines, page }
 
 const header = "edition,country\na,uk\nb,us\nc,ie\n---\n"
 
@@ -220,4 +220,82 @@ test "a newcomer with an existing edition's copy can be added, however its sente
   newcomers = roster.parse("edition,title,country,format\nbaking,baking,uk,print\n")
   text = before.copies()[0]
   expect reader.parse(add(before, newcomers, [text])).copies() == before.copies() + [text]
+}
+
+const paper_and_web = "edition,format\npaper,print\nweb,digital\n---\n"
+
+const paper_copy =
+  page("<p>/Delivery is free./</p>/<p>/You get a canvas bag./</p>/<h2>Cancel at any time</h2>")
+
+const web_copy = page(
+  "<h2>Cancel at any time</h2>/<p>/Read it in the app./</p>/<p>/Back issues are included./</p>"
+)
+
+const heading_once = page(
+  `{if format = print}/<p>/Delivery is free./</p>/<p>/You get a canvas bag./</p>/{end}/`
+    + `<h2>Cancel at any time</h2>/`
+    + `{if format = digital}/<p>/Read it in the app./</p>/<p>/Back issues are included./</p>/{end}`
+)
+
+const heading_twice = page(
+  `{if format = digital}/<h2>Cancel at any time</h2>/{end}/`
+    + `<p>/{if format = print}/Delivery is free./{else}/Read it in the app./{end}/</p>/`
+    + `<p>/{if format = print}/You get a canvas bag./{else}/Back issues are included./{end}/</p>/`
+    + `{if format = print}/<h2>Cancel at any time</h2>/{end}`
+)
+
+fn folded(paper: Str, web: Str) -> Text {
+  fold(reader.parse(paper_and_web).roster, [paper, web]).trim_prefix(paper_and_web)
+}
+
+test "a shared paragraph is written once, though its tags could be paired with others" {
+  paper = page("<p>/Delivery is free./</p>/<p>/Cancel at any time./</p>")
+  web = page("<p>/Cancel at any time./</p>/<p>/Read it in the app./</p>")
+  expect folded(paper, web).count("Cancel at any time.") == 1
+  expect folded(web, paper).count("Cancel at any time.") == 1
+}
+
+test "repeated markup gives way to a shared heading" {
+  expect folded(paper_copy, web_copy) == heading_once
+}
+
+test "dividers give way to a shared sentence" {
+  expect folded(
+    page("Delivery is free./* * */You get a canvas bag./* * */Cancel at any time."),
+    page("Cancel at any time./* * */Read it in the app./* * */Back issues are included."),
+  )
+    == page(
+      `{if format = print}/Delivery is free./* * */You get a canvas bag./* * */{end}/`
+        + `Cancel at any time./`
+        + `{if format = digital}/* * */Read it in the app./* * */Back issues are included./{end}`
+    )
+}
+
+test "markup gives way to a heading that a new edition shares" {
+  source = reader.parse("edition,format\npaper,print\n---\n" + paper_copy)
+  expect add(source, roster.parse("edition,format\nweb,digital\n"), [web_copy])
+    == paper_and_web + heading_once
+}
+
+test "simplifying mends a heading that's written twice" {
+  expect simplify(reader.parse(paper_and_web + heading_twice)) == paper_and_web + heading_once
+}
+
+test "retiring mends a heading that's written twice" {
+  garden = "edition,title,format\npaper,garden,print\nweb,garden,digital\n"
+  tides = page(`{if title = yachts}/Tide tables are included./{end}`)
+  source = reader.parse(garden + "sail,yachts,print\n---\n" + heading_twice + tides)
+  expect retire(source, BitSet.of([2])) == garden + "---\n" + heading_once
+}
+
+test "markup that isn't in the way is shared" {
+  expect folded(
+    page("<p>/Subscribe today./</p>/<p>/Delivery is free./</p>/<p>/Thank you./</p>"),
+    page("<p>/Subscribe today./</p>/<p>/Read it in the app./</p>/<p>/Thank you./</p>"),
+  )
+    == page(
+      `<p>/Subscribe today./</p>/`
+        + `<p>/{if format = print}/Delivery is free./{else}/Read it in the app./{end}/</p>/`
+        + `<p>/Thank you./</p>`
+    )
 }

@@ -34,3 +34,6 @@ pub fn passages_of(text: Str) -> List<Passage> {
     }
   })
 }
+
+// Makes a text from lines that have slashes between them. The slash of a closing tag stays.
+pub fn page(lines: Str) -> Text { lines.replace("/", "\n").replace("<\n", "</") + "\n" }
