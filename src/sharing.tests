@@ -1,0 +1,131 @@
+// The rules on what's written once, tried on drawn pages through all four commands.
+import bitset { BitSet }
+import random
+import ./folding
+import ./passage { Passage }
+import ./reader
+import ./roster
+import ./source { Source }
+
+const edition_count = 4
+const markup: List<Text> = ["<p>", "</p>", "* * *"]
+const words: List<Text> = ["Ash", "Beech", "Cedar", "Elm", "Fir", "Larch", "Oak", "Pine", "Yew"]
+
+fn table_of(rows: [Size]) -> Text { "edition\n" + rows.map(row => "e{row}\n").join("") }
+
+// Each of these passages is a line. A sentence may be written for different editions in different
+// places, and now and then an edition has it again.
+fn draw_lines(edit rng: random.Rng) -> List<Passage> {
+  var lines = List<Passage>()
+  for _ in 0..rng.below(30) {
+    is_markup = rng.below(2) == 0
+    choices = if is_markup { markup[..] } else { words[..] }
+    text = choices[rng.below(choices.size)]
+    var editions = BitSet.new()
+    for row in 0..edition_count {
+      has_it = lines.any(line => line.text == text and line.editions.has(row))
+      chance = if is_markup { 85 } else if has_it { 2 } else { 30 }
+      if rng.below(100) < chance { editions.add(row) }
+    }
+
+    if not editions.is_empty() { lines.push(Passage { text, editions }) }
+  }
+
+  lines
+}
+
+// Writes the lines as they stand, for the first `count` editions.
+fn source_of(lines: [Passage], count: Size) -> Source {
+  var text = table_of(List.filled_by(count, row => row)) + "---\n"
+  for line in lines {
+    names = line.editions.iter().filter(row => row < count).map(row => "e{row}").join(", ")
+    if not names.is_empty() { text.add("\{if edition in ({names})}{line.text}\n\{end}\{}") }
+  }
+
+  reader.parse(text)
+}
+
+// Returns the sentences that no edition repeats, and whose order among those is agreed.
+fn agreed_singles(copies: [Text]) -> List<Text> {
+  pages = copies.map(text => text.lines().map(line => copy line))
+  singles = Set.of(pages.flatten())
+    .keys()
+    .filter(sentence => pages.all(page => page.count(line => line == sentence) <= 1))
+
+  var precedes = List.filled(singles.size, BitSet.new())
+  for page in pages {
+    order = page.filter_map(line => singles.find(line))
+    for at, single in order {
+      for later in order[at + 1..] { precedes[single].add(later) }
+    }
+  }
+
+  for middle in 0..singles.size {
+    onward = copy precedes[middle]
+    for edit followers in precedes {
+      if followers.has(middle) { followers.add_all(onward) }
+    }
+  }
+
+  singles.filter(single => singles.find(single) is some(at) and not precedes[at].has(at))
+}
+
+// Returns a line that's written in two places, although nothing has to come between them.
+fn needless_repeat(source: Source) -> Text? {
+  lines = source.passages().flat_map(passage => {
+    passage.text.lines()
+      .filter(line => not line.is_empty())
+      .map(text => Passage { ..passage, text })
+  })
+
+  for at, first in lines {
+    var following = copy first.editions
+    for later in lines[at + 1..] {
+      if later.editions.has_any(following) {
+        following.add_all(later.editions)
+      } else if later.text == first.text {
+        return first.text
+      }
+    }
+  }
+
+  none
+}
+
+fn expect_sharing(written: Str, copies: [Text]) {
+  expect reader.parse(written).copies() == copies
+  for sentence in agreed_singles(copies) { expect written.count(sentence) == 1 }
+  expect needless_repeat(reader.parse(written)) is none
+}
+
+test "fold writes an agreed single sentence once, whatever the order of the rows" (seed: u64) {
+  var rng = random.new(seed), rows = List.filled_by(edition_count, row => Size(row))
+  copies = source_of(draw_lines(edit rng), edition_count).copies()
+  for _ in 0..4 {
+    rng.shuffle(edit rows)
+    shuffled = rows.map(row => copies[row])
+    expect_sharing(folding.fold(roster.parse(table_of(rows)), shuffled), shuffled)
+  }
+}
+
+test "add writes an agreed single sentence once" (seed: u64) {
+  var rng = random.new(seed)
+  lines = draw_lines(edit rng)
+  copies = source_of(lines, edition_count).copies()
+  for count in 1..edition_count {
+    newcomers = roster.parse(table_of(List.filled_by(edition_count - count, at => count + at)))
+    expect_sharing(folding.add(source_of(lines, count), newcomers, copies[count..]), copies)
+  }
+}
+
+test "simplify and retire write an agreed single sentence once" (seed: u64) {
+  var rng = random.new(seed)
+  source = source_of(draw_lines(edit rng), edition_count)
+  expect_sharing(folding.simplify(source), source.copies())
+  for row in 0..edition_count {
+    var survivors = source.copies()
+    _ = survivors.remove(row)
+    written = folding.retire(source, BitSet.of([row])) else panic("three editions are left")
+    expect_sharing(written, survivors)
+  }
+}
