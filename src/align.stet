@@ -2,8 +2,9 @@
 // which every edition finds its own sentences in order. It leaves out the spacing between them.
 import bitset { BitSet }
 import diff
+import ./parts { parts_of }
 import ./passage { Passage }
-import ./sentences { sentences_of, spacing }
+import ./sentences { sentences_of }
 
 // Returns the alignment that a source's passages amount to.
 pub fn of_passages(passages: [Passage]) -> List<Passage> {
@@ -23,32 +24,14 @@ pub type Splits { parts: Map<Text, List<Text>> = Map() }
 pub fn Splits.of(alignment: [Passage], copies: [Text]) -> Splits {
   var splits = Splits {}
   for edition, text in copies {
-    var pieces = Deque<Str>()
-    for passage in alignment {
-      if passage.editions.has(edition) { pieces.push_back(passage.text) }
-    }
-
-    for sentence in sentences_of(text) {
-      parts = take_sentence(edit pieces, sentence)
-      if parts.size > 1 { splits.parts[sentence] = parts }
+    for parts in parts_of(alignment, edition, sentences_of(text)) {
+      if parts.size > 1 {
+        splits.parts[parts[0].sentence] = parts.map(part => copy part.text)
+      }
     }
   }
 
   splits
-}
-
-// Removes the pieces that make up `sentence` from the front. The last may reach beyond it.
-fn take_sentence(edit pieces: Deque<Str>, sentence: Str) -> List<Text> {
-  var parts = List<Text>(), rest = sentence
-  while not rest.is_empty() {
-    piece = pieces.pop_front() else panic("an alignment has all of each edition's text")
-    size = min(piece.size, rest.size)
-    parts.push(rest[..size])
-    rest = rest[size..].trim_chars(spacing)
-    if size < piece.size { pieces.push_front(piece[size..].trim_chars(spacing)) }
-  }
-
-  parts
 }
 
 // Adds an edition that the alignment doesn't have yet.
