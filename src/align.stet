@@ -41,16 +41,52 @@ pub fn with_edition(
   text: Str,
   splits: Splits = Splits {},
 ) -> List<Passage> {
-  var sentences = List<Str>()
+  var items = List<Item>()
   for sentence in sentences_of(text) {
     if splits.parts.get(sentence) is some(parts) {
-      for part in parts { sentences.push(part) }
+      for part in parts { items.push(Item { text: part }) }
     } else {
-      sentences.push(sentence)
+      items.push(Item { text: sentence })
     }
   }
 
-  partners = partners_of(alignment, sentences)
+  with_items(alignment, edition, items)
+}
+
+// A sentence of one edition, or a part of one. It's only paired with a passage that has its text
+// and its tie.
+pub data Item { text: Str, tie: Size? = none }
+
+fn item_of(passage: Passage) -> Item { Item { text: passage.text, tie: passage.tie } }
+
+// Adds an edition by pairing its tied items first, and then the others in the gaps between those.
+// No two of the items may have the same tie.
+pub fn with_ties_first(
+  take alignment: List<Passage>,
+  edition: Size,
+  items: [Item],
+) -> List<Passage> {
+  known = BitSet.of(alignment.filter_map(passage => passage.tie))
+  anchors = items.filter(item => item.tie is some(tie) and known.has(tie))
+  var merged = List<Passage>(), gap = List<Passage>(), done = 0
+  for passage in take with_items(alignment, edition, anchors) {
+    if not passage.editions.has(edition) {
+      gap.push(passage)
+      continue
+    }
+
+    size = items[done..].find(item_of(passage)) else panic("the anchors are among the items")
+    merged.append(with_items(replace(edit gap, []), edition, items[done..done + size]))
+    merged.push(passage)
+    done += size + 1
+  }
+
+  merged.append(with_items(gap, edition, items[done..]))
+  merged
+}
+
+fn with_items(take alignment: List<Passage>, edition: Size, items: [Item]) -> List<Passage> {
+  partners = partners_of(alignment, items)
   var merged = List<Passage>(), done = 0
   for at, passage in take alignment {
     partner = partners[at] else {
@@ -58,46 +94,46 @@ pub fn with_edition(
       continue
     }
 
-    add_unshared(edit merged, sentences[done..partner], edition)
+    add_unshared(edit merged, items[done..partner], edition)
     merged.push(passage)
     merged[merged.size - 1].editions.add(edition)
     done = partner + 1
   }
 
-  add_unshared(edit merged, sentences[done..], edition)
+  add_unshared(edit merged, items[done..], edition)
   merge_repeats(merged)
 }
 
-fn add_unshared(edit alignment: List<Passage>, sentences: [Str], edition: Size) {
-  for text in sentences {
-    alignment.push(Passage { text, editions: BitSet.of([edition]) })
+fn add_unshared(edit alignment: List<Passage>, items: [Item], edition: Size) {
+  for item in items {
+    alignment.push(Passage { text: item.text, editions: BitSet.of([edition]), tie: item.tie })
   }
 }
 
-// Returns the position in `sentences` that each passage is paired with, if any.
-fn partners_of(alignment: [Passage], sentences: [Str]) -> List<Size?> {
+// Returns the position in `items` that each passage is paired with, if any.
+fn partners_of(alignment: [Passage], items: [Item]) -> List<Size?> {
   // A diff is only the shortest if it has few changes, so it isn't shown what can't be paired.
-  known = Set.of(sentences)
-  var positions = List<Size>(), candidates = List<Str>()
+  known = Set.of(items)
+  var positions = List<Size>(), candidates = List<Item>()
   for at, passage in alignment {
-    if known.has(passage.text) {
+    if known.has(item_of(passage)) {
       positions.push(at)
-      candidates.push(passage.text)
+      candidates.push(item_of(passage))
     }
   }
 
   var partners: List<Size?> = List.filled(alignment.size, none)
-  for change in diff.items(candidates, sentences) {
-    if change is :same(candidate, sentence) { partners[positions[candidate]] = sentence }
+  for change in diff.items(candidates, items) {
+    if change is :same(candidate, item) { partners[positions[candidate]] = item }
   }
 
   partners
 }
 
-// Joins passages that have the same text, wherever no edition's order keeps them apart. A diff
-// misses these, since it takes the alignment's order as fixed even between passages that no edition
-// has together.
-fn merge_repeats(take alignment: List<Passage>) -> List<Passage> {
+// Joins passages that have the same text and tie, wherever no edition's order keeps them apart. A
+// diff misses these, since it takes the alignment's order as fixed even between passages that no
+// edition has together. Only tied passages can keep tied ones apart.
+pub fn merge_repeats(take alignment: List<Passage>) -> List<Passage> {
   var merged = List<Passage>(), holders = Map<Text, BitSet>()
   for passage in take alignment {
     edit earlier = holders.get_or_insert(passage.text, BitSet.new())
@@ -109,16 +145,17 @@ fn merge_repeats(take alignment: List<Passage>) -> List<Passage> {
   merged
 }
 
-// Finds a passage with the same text that needn't come before `passage`, which is next in line.
+// Finds a passage with the same text and tie that needn't come before `passage`, the next in line.
 // `holders` are the editions that have this text somewhere in the alignment.
 fn find_twin(alignment: [Passage], passage: Passage, holders: BitSet) -> Size? {
   // These editions have a passage, here or later, that has to come before this one.
   var bound = copy passage.editions
   for at, earlier in reverse alignment {
     if bound.has_all(holders) { return none }
+    if gives_way(earlier, passage) { continue }
     if earlier.editions.has_any(bound) {
       bound.add_all(earlier.editions)
-    } else if earlier.text == passage.text {
+    } else if item_of(earlier) == item_of(passage) {
       return at
     }
   }
@@ -126,17 +163,29 @@ fn find_twin(alignment: [Passage], passage: Passage, holders: BitSet) -> Size? {
   none
 }
 
-// Joins `passage` to its twin, and moves whatever has to come before it ahead of them.
+fn gives_way(other: Passage, passage: Passage) -> Bool {
+  other.tie is none and passage.tie is not none
+}
+
+// Joins `passage` to its twin, and moves whatever has to come before it ahead of them. A passage
+// that has to be on both sides is written twice, each time for some of its editions.
 fn join(edit alignment: List<Passage>, twin_at: Size, passage: Passage) {
   var between = alignment.split_off(twin_at + 1)
   var twin = alignment.remove(twin_at), bound = copy passage.editions
   var before = List<Passage>(), after = List<Passage>()
+  followers = if passage.tie is none { BitSet.new() } else { followers_of(twin, between) }
   while between.pop() is some(other) {
-    if other.editions.has_any(bound) {
+    if not other.editions.has_any(bound) {
+      after.push(other)
+    } else if followers.has(between.size) and gives_way(other, passage) {
+      var early = copy other, late = other
+      early.editions.retain_all(bound)
+      late.editions.remove_all(bound)
+      before.push(early)
+      if not late.editions.is_empty() { after.push(late) }
+    } else {
       bound.add_all(other.editions)
       before.push(other)
-    } else {
-      after.push(other)
     }
   }
 
@@ -146,4 +195,17 @@ fn join(edit alignment: List<Passage>, twin_at: Size, passage: Passage) {
   alignment.append(before)
   alignment.push(twin)
   alignment.append(after)
+}
+
+// Returns the positions of the later passages that have to come after `first`.
+fn followers_of(first: Passage, later: [Passage]) -> BitSet {
+  var followers = BitSet.new(), bound = copy first.editions
+  for at, passage in later {
+    if passage.editions.has_any(bound) {
+      bound.add_all(passage.editions)
+      followers.add(at)
+    }
+  }
+
+  followers
 }

@@ -46,3 +46,31 @@ test "no sentence is repeated if the editions agree on the order" (editions: Lis
   alignment = aligned(texts)
   expect Set.of(alignment.map(it => it.text)).size == alignment.size
 }
+
+// A capital letter is tied to others like it, and a small one isn't.
+fn tied(passages: Str) -> List<Passage> {
+  passages_of(passages).map(it => {
+    Passage { ..it, tie: if it.text[0] is 'A'..='Z' { Size(it.text[0]) } else { none } }
+  })
+}
+
+test "an untied passage is written twice to let tied twins join" {
+  expect shown(merge_repeats(tied("A0 x01 A1"))) == "x1 A01 x0"
+  expect shown(merge_repeats(tied("A0 x01 B1 y12 A2"))) == "y2 A02 x01 B1 y1"
+  expect shown(merge_repeats(tied("A0 B01 A1"))) == "A0 B01 A1"
+}
+
+test "an untied passage stays shared if it isn't in the way" {
+  expect shown(merge_repeats(tied("A0 x12 A1"))) == "x12 A01"
+}
+
+test "tied items are paired first, in whatever order the alignment has them" {
+  (alignment, edition, expected) = each(
+    ("x0 x0 A0", "A1 x1 x1", "x0 x0 A01 x1 x1"),
+    ("A0 x0 y0 B0", "A1 y1 C1 B1", "A01 x0 y01 C1 B01"),
+    ("A0 x01 B1", "B2 x2 A2", "x1 B12 x2 A02 x0"),
+  )
+  passages = tied(edition)
+  row = passages[0].editions.list()[0]
+  expect shown(with_ties_first(tied(alignment), row, passages.map(it => item_of(it)))) == expected
+}
