@@ -15,16 +15,16 @@ pub fn of_passages(passages: [Passage]) -> List<Passage> {
     }
   }
 
-  merge_repeats(alignment)
+  alignment
 }
 
 // The sentences that an editor has split by hand, with a tag inside them, and the parts of each.
 pub type Splits { parts: Map<Text, List<Text>> = Map() }
 
-pub fn Splits.of(alignment: [Passage], copies: [Text]) -> Splits {
+pub fn Splits.of(alignment: [Passage], sentences: [List<Str>]) -> Splits {
   var splits = Splits {}
-  for edition, text in copies {
-    for parts in parts_of(alignment, edition, sentences_of(text)) {
+  for edition, of_edition in sentences {
+    for parts in parts_of(alignment, edition, of_edition) {
       if parts.size > 1 {
         splits.parts[parts[0].sentence] = parts.map(part => copy part.text)
       }
@@ -50,7 +50,7 @@ pub fn with_edition(
     }
   }
 
-  with_items(alignment, edition, items)
+  merge_repeats(paired(alignment, edition, items))
 }
 
 // A sentence of one edition, or a part of one. It's only paired with a passage that has its text
@@ -68,24 +68,27 @@ pub fn with_ties_first(
 ) -> List<Passage> {
   known = BitSet.of(alignment.filter_map(passage => passage.tie))
   anchors = items.filter(item => item.tie is some(tie) and known.has(tie))
+  anchored = merge_if(paired(alignment, edition, anchors), passage => passage.tie is not none)
+
   var merged = List<Passage>(), gap = List<Passage>(), done = 0
-  for passage in take with_items(alignment, edition, anchors) {
+  for passage in take anchored {
     if not passage.editions.has(edition) {
       gap.push(passage)
       continue
     }
 
     size = items[done..].find(item_of(passage)) else panic("the anchors are among the items")
-    merged.append(with_items(replace(edit gap, []), edition, items[done..done + size]))
+    merged.append(paired(replace(edit gap, []), edition, items[done..done + size]))
     merged.push(passage)
     done += size + 1
   }
 
-  merged.append(with_items(gap, edition, items[done..]))
+  merged.append(paired(gap, edition, items[done..]))
   merged
 }
 
-fn with_items(take alignment: List<Passage>, edition: Size, items: [Item]) -> List<Passage> {
+// Adds an edition by one diff.
+fn paired(take alignment: List<Passage>, edition: Size, items: [Item]) -> List<Passage> {
   partners = partners_of(alignment, items)
   var merged = List<Passage>(), done = 0
   for at, passage in take alignment {
@@ -101,7 +104,7 @@ fn with_items(take alignment: List<Passage>, edition: Size, items: [Item]) -> Li
   }
 
   add_unshared(edit merged, items[done..], edition)
-  merge_repeats(merged)
+  merged
 }
 
 fn add_unshared(edit alignment: List<Passage>, items: [Item], edition: Size) {
@@ -134,10 +137,14 @@ fn partners_of(alignment: [Passage], items: [Item]) -> List<Size?> {
 // diff misses these, since it takes the alignment's order as fixed even between passages that no
 // edition has together. Only tied passages can keep tied ones apart.
 pub fn merge_repeats(take alignment: List<Passage>) -> List<Passage> {
+  merge_if(alignment, _ => true)
+}
+
+fn merge_if(take alignment: List<Passage>, is_wanted: fn(Passage) -> Bool) -> List<Passage> {
   var merged = List<Passage>(), holders = Map<Text, BitSet>()
   for passage in take alignment {
     edit earlier = holders.get_or_insert(passage.text, BitSet.new())
-    twin = find_twin(merged, passage, earlier)
+    twin = if is_wanted(passage) { find_twin(merged, passage, earlier) } else { none }
     earlier.add_all(passage.editions)
     if twin is some(at) { join(edit merged, at, passage) } else { merged.push(passage) }
   }
@@ -150,12 +157,13 @@ pub fn merge_repeats(take alignment: List<Passage>) -> List<Passage> {
 fn find_twin(alignment: [Passage], passage: Passage, holders: BitSet) -> Size? {
   // These editions have a passage, here or later, that has to come before this one.
   var bound = copy passage.editions
+  if bound.has_all(holders) { return none }
   for at, earlier in reverse alignment {
-    if bound.has_all(holders) { return none }
     if gives_way(earlier, passage) { continue }
     if earlier.editions.has_any(bound) {
       bound.add_all(earlier.editions)
-    } else if item_of(earlier) == item_of(passage) {
+      if bound.has_all(holders) { return none }
+    } else if earlier.text == passage.text and earlier.tie == passage.tie {
       return at
     }
   }

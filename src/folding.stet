@@ -1,11 +1,11 @@
 // Makes a source from the editions' copies, or from an earlier source.
 import bitset { BitSet }
-import ./align
 import ./arrange { arrange }
 import ./nest { nest }
 import ./passage { Passage }
 import ./reader
 import ./roster { Roster }
+import ./sharing { align_all }
 import ./source { Source, text_for }
 import ./spacing { with_spacing }
 import ./writer
@@ -15,9 +15,7 @@ pub fn fold(roster: Roster, copies: [Text]) -> Text {
   require copies.size == roster.editions.size
   claim is_faithful(result, roster, copies)
 
-  var alignment = List<Passage>()
-  for edition, text in copies { alignment = align.with_edition(alignment, edition, text) }
-  compose(alignment, roster, copies)
+  compose(align_all([], [], copies), roster, copies)
 }
 
 // Writes a source again, with new conditions and without the branches that nobody reaches. It
@@ -26,7 +24,8 @@ pub fn fold(roster: Roster, copies: [Text]) -> Text {
 pub fn simplify(source: Source) -> Text {
   claim is_faithful(result, source.roster, source.copies())
 
-  compose(align.of_passages(source.passages()), source.roster, source.copies())
+  copies = source.copies()
+  compose(align_all(source.passages(), copies, []), source.roster, copies)
 }
 
 // Returns none if no edition would be left.
@@ -47,14 +46,8 @@ pub fn add(source: Source, newcomers: Roster, copies: [Text]) -> Text {
   }
 
   roster = source.roster.joined(newcomers)
-  var alignment = align.of_passages(source.passages())
   earlier = source.copies()
-  splits = align.Splits.of(alignment, earlier)
-  for at, text in copies {
-    alignment = align.with_edition(alignment, earlier.size + at, text, splits)
-  }
-
-  compose(alignment, roster, earlier + copies)
+  compose(align_all(source.passages(), earlier, copies), roster, earlier + copies)
 }
 
 // Every source is made here, and is read back and checked before anyone gets it.

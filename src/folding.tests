@@ -299,3 +299,56 @@ test "markup that isn't in the way is shared" {
         + `<p>/Thank you./</p>`
     )
 }
+
+test "a sentence whose order is disputed is still shared before markup is" {
+  written = folded(page("<p>/A./</p>/<p>/B./</p>"), page("<p>/B./</p>/<p>/A./</p>"))
+  expect written.count("A.") + written.count("B.") == 3
+}
+
+test "the markup between two shared sentences is all shared" {
+  gap = "/</div>/</div>/<div>/<div>/"
+  written = folded(page("D.{gap}A.{gap}B.{gap}C."), page("A.{gap}B.{gap}C.{gap}R."))
+  expect written.contains(page("A.{gap}B.{gap}C."))
+}
+
+test "mending one section leaves the pairing in another as it was" {
+  rest = page(`Thanks./{if format = print}/<hr>/Bye./{end}/<hr>`)
+  expect simplify(reader.parse(paper_and_web + heading_twice + rest))
+    == paper_and_web + heading_once + rest
+}
+
+test "a part that's shared by hand comes before a single sentence, even if it's repeated" {
+  price = `Pay {if format = print}£5{else}£3{end} a year.`
+  text = paper_and_web + page(
+    `{if format = digital}/Cancel./{end}/`
+      + "{price}/{price}/"
+      + `{if format = print}/Cancel./{end}`
+  )
+  expect simplify(reader.parse(text)) == text
+}
+
+test "a part that's shared by hand stays shared while markup gives way" {
+  price = `Pay {if format = print}£5{else}£3{end} a year.`
+  text = paper_and_web
+    + page(`{if format = digital}/Cancel./{end}/<hr>/<hr>/{if format = print}/Cancel./{end}`)
+    + page("{price}/{price}")
+  written = simplify(reader.parse(text))
+  expect written.count("Cancel.") == 1 and written.ends_with(page("{price}/{price}"))
+}
+
+test "markup gives way to a split sentence that a new edition shares" {
+  body = page(
+    `<hr>/<hr>/<hr>/<hr>/Pay {if country = uk}£5{else}€5{end} a year./`
+      + `Pay {if country = uk}£1{else}€1{end} a month.`
+  )
+  written = added(body, page("Pay €5 a year./<hr>/<hr>/<hr>/<hr>"))
+  expect written.count("Pay") == 2 and written.count("€5") == 1 and written.count("a year.") == 1
+}
+
+test "a repeated sentence gives way once the edition that it was split for is retired" {
+  body = page(
+    `{if country = us}/Cancel./{end}/<hr{if country = ie} id=a{end}>/<hr>/{if country = uk}/Cancel./{end}`
+  )
+  expect simplify(reader.parse(header + body)).count("Cancel.") == 2
+  expect retired(body, [2]).map(it => it.count("Cancel.")) == 1
+}

@@ -1,8 +1,6 @@
 // The rules on what's written once, tried on drawn pages through all four commands.
-import bitset { BitSet }
 import random
 import ./folding
-import ./passage { Passage }
 import ./reader
 import ./roster
 import ./source { Source }

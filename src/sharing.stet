@@ -1,0 +1,82 @@
+// Decides what the editions share. The parts that an editor has shared by hand come first, then the
+// single sentences, which no edition has more than once, and then the repeated ones.
+//
+// The alignment starts as a guess that treats all sentences alike. Each section in which that has
+// kept a single sentence apart is aligned again, and the others stay as they are.
+import bitset { BitSet }
+import ./align { Item, merge_repeats }
+import ./passage { Passage }
+import ./sentences { sentences_of }
+import ./ties { Ties }
+
+// `earlier` has the texts of a source with these passages, and `added` those of the new editions.
+pub fn align_all(passages: [Passage], earlier: [Text], added: [Text]) -> List<Passage> {
+  sentences = earlier.map(text => sentences_of(text)) + added.map(text => sentences_of(text))
+  given = align.of_passages(passages)
+  splits = align.Splits.of(given, sentences[..earlier.size])
+  var guess = merge_repeats(given)
+  for at, text in added {
+    guess = align.with_edition(guess, earlier.size + at, text, splits)
+  }
+
+  var ties = Ties.of(given, sentences[..earlier.size], singles_in(sentences))
+  mend(guess, ties.divide(guess, sentences), sentences.size)
+}
+
+fn singles_in(sentences: [List<Str>]) -> Set<Str> {
+  var singles = Set<Str>(), repeated = Set<Str>()
+  for of_edition in sentences {
+    var seen = Set<Str>()
+    for sentence in of_edition {
+      if seen.add(sentence) { singles.add(sentence) } else { repeated.add(sentence) }
+    }
+  }
+
+  singles.difference(repeated)
+}
+
+// `tied` has each passage of `guess`, divided by its editions' ties.
+fn mend(guess: [Passage], tied: [List<Passage>], edition_count: Size) -> List<Passage> {
+  var mended = List<Passage>(), start = 0
+  for at, divided in tied {
+    // Nothing can be joined across a tied passage that every edition has.
+    ends_section = divided.any(it => it.tie is not none and it.editions.count() == edition_count)
+    if ends_section or at == tied.size - 1 {
+      mended.append(
+        realign(tied[start..at + 1].flatten(), edition_count) else guess[start..at + 1].list()
+      )
+      start = at + 1
+    }
+  }
+
+  mended
+}
+
+// Returns none if the section's tied passages are already joined as far as they can be.
+fn realign(section: [Passage], edition_count: Size) -> List<Passage>? {
+  tied = section.filter(passage => passage.tie is not none)
+  frame = merge_repeats(tied)
+  if frame.size == tied.size { return none }
+
+  // The editions may disagree about the order of the ties, but never about that of the frame. So
+  // each item is tied by its position there, and is sure to be joined.
+  var alignment = List<Passage>()
+  for edition in 0..edition_count {
+    var items = List<Item>(), position = 0
+    for passage in section {
+      if not passage.editions.has(edition) { continue }
+      if passage.tie is none {
+        items.push(Item { text: passage.text })
+      } else {
+        while not frame[position].editions.has(edition) { position += 1 }
+        items.push(Item { text: passage.text, tie: position })
+        position += 1
+      }
+    }
+
+    alignment = align.with_ties_first(alignment, edition, items)
+  }
+
+  for edit passage in alignment { passage.tie = none }
+  merge_repeats(alignment)
+}

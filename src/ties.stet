@@ -1,0 +1,88 @@
+// Works out which text has to be written as one. A single sentence has the same tie in every
+// edition, and so has a part that an editor has shared by hand. Other text has none.
+import bitset { BitSet }
+import graph { UnionFind }
+import ./parts { Part, parts_of }
+import ./passage { Passage }
+
+// Where a part begins in one edition's text.
+data Place { edition: Size, sentence: Size, in_sentence: Size }
+
+// `by_hand` numbers a part by its passage in the source, and `of_singles` goes on from there. A tie
+// is a set of these numbers, since a part that's shared by hand belongs to several sentences.
+pub type Ties {
+  by_hand: Map<Place, Size> = Map(),
+  of_singles: Map<(Str, Size), Size> = Map(),
+  sets: UnionFind = UnionFind.new(),
+}
+
+// `given` is a source's alignment as the editor left it, and `sentences` are its editions'.
+pub fn Ties.of(given: [Passage], sentences: [List<Str>], singles: Set<Str>) -> Ties {
+  var ties = Ties {}
+  for sentence in singles {
+    ties.of_singles[(sentence, 0)] = given.size + ties.of_singles.size
+  }
+
+  shared = shared_by_hand(given, sentences)
+  for edition, of_edition in sentences {
+    for sentence, parts in parts_of(given, edition, of_edition) {
+      is_shared = parts.any(part => shared.has(part.passage))
+      for part in parts {
+        if is_shared {
+          ties.by_hand[Place { edition, sentence, in_sentence: part.in_sentence }] = part.passage
+        }
+
+        if not singles.has(part.sentence) { continue }
+        next = given.size + ties.of_singles.size
+        number = ties.of_singles.get_or_insert((part.sentence, part.in_sentence), next)
+        _ = ties.sets.union(part.passage, number)
+      }
+    }
+  }
+
+  ties
+}
+
+// Returns the positions of the passages that aren't the same part of the same sentence in all of
+// their editions. That leaves out a split whose other editions have been retired.
+fn shared_by_hand(given: [Passage], sentences: [List<Str>]) -> BitSet {
+  var shared = BitSet.new(), first_uses: List<Part?> = List.filled(given.size, none)
+  for edition, of_edition in sentences {
+    for part in parts_of(given, edition, of_edition).flatten() {
+      if first_uses[part.passage] is some(first) {
+        if part != first { shared.add(part.passage) }
+      } else {
+        first_uses[part.passage] = part
+      }
+    }
+  }
+
+  shared
+}
+
+// Divides each passage into one for each tie that it has in some edition.
+pub fn Ties.divide(edit self, alignment: [Passage], sentences: [List<Str>]) -> List<List<Passage>> {
+  var divided = List.filled(alignment.size, List<Passage>())
+  for edition, of_edition in sentences {
+    for sentence, parts in parts_of(alignment, edition, of_edition) {
+      for part in parts {
+        if part.in_passage > 0 { continue }
+        number = @of_singles.get((part.sentence, part.in_sentence))
+          else @by_hand.get(Place { edition, sentence, in_sentence: part.in_sentence })
+        tie = number.map(it => @sets.find(it))
+        edit passages = divided[part.passage]
+        if edit passages.first_where(it => it.tie == tie) is some(passage) {
+          passage.editions.add(edition)
+        } else {
+          passages.push(Passage {
+            text: alignment[part.passage].text,
+            editions: BitSet.of([edition]),
+            tie,
+          })
+        }
+      }
+    }
+  }
+
+  divided
+}
