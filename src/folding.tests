@@ -352,3 +352,9 @@ test "a repeated sentence gives way once the edition that it was split for is re
   expect simplify(reader.parse(header + body)).count("Cancel.") == 2
   expect retired(body, [2]).map(it => it.count("Cancel.")) == 1
 }
+
+test "a single sentence is written once, though it's split for only some of its editions" {
+  body = `{if country != ie}Pay {if country = uk}£5{else}$6{end} a year.{else}Pay £5 a year.{end}`
+  expect simplify(reader.parse(header + body))
+    == header + `Pay {if country = us}$6{else}£5{end} a year.`
+}
