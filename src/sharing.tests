@@ -9,7 +9,13 @@ const edition_count = 4
 const markup: List<Text> = ["<p>", "</p>", "* * *"]
 const words: List<Text> = ["Ash", "Beech", "Cedar", "Elm", "Fir", "Larch", "Oak", "Pine", "Yew"]
 
-fn table_of(rows: [Size]) -> Text { "edition\n" + rows.map(row => "e{row}\n").join("") }
+fn side_of(row: Size) -> Str {
+  if row % 2 == 0 { "even" } else { "odd" }
+}
+
+fn table_of(rows: [Size]) -> Text {
+  "edition,side\n" + rows.map(row => "e{row},{side_of(row)}\n").join("")
+}
 
 // Each of these passages is a line. A sentence may be written for different editions in different
 // places, and now and then an edition has it again.
@@ -125,5 +131,58 @@ test "simplify and retire write an agreed single sentence once" (seed: u64) {
     _ = survivors.remove(row)
     written = folding.retire(source, BitSet.of([row])) else panic("three editions are left")
     expect_sharing(written, survivors)
+  }
+}
+
+// Ways to write a sentence whose middle differs between the sides. W stands for its word.
+const wordings: List<Text> = [
+  `{if side = even}W-head W-even W-tail{else}W-head W-odd W-tail{end}`,
+  `W-head {if side = even}W-even W-tail{else}W-odd W-tail{end}`,
+  `{if side = even}W-head W-even{else}W-head W-odd{end} W-tail`,
+  `W-head {if side = even}W-even{else}W-odd{end} W-tail`,
+]
+
+// Returns how many of the source's places for this text both sides share.
+fn shared_places(source: Source, text: Str) -> Int {
+  source.passages().count(passage => {
+    passage.text.contains(text) and Set.of(passage.editions.list().map(row => row % 2)).size == 2
+  })
+}
+
+test "an agreed single sentence is written once however it's split, and splits stay" (seed: u64) {
+  var rng = random.new(seed)
+  var lines = draw_lines(edit rng)
+  plain = source_of(lines, edition_count).copies()
+  singles = words.filter(word => plain.all(text => text.count(word) <= 1))
+  for edit line in lines {
+    if singles.has(line.text) {
+      line.text = wordings[rng.below(wordings.size)].replace("W", line.text)
+    }
+  }
+
+  copies = source_of(lines, edition_count).copies()
+  for count in 1..=edition_count {
+    before = source_of(lines, count)
+    written = if count == edition_count {
+      folding.simplify(before)
+    } else {
+      newcomers = roster.parse(table_of(List.filled_by(edition_count - count, at => count + at)))
+      folding.add(before, newcomers, copies[count..])
+    }
+
+    after = reader.parse(written)
+    expect after.copies() == copies
+    for word in singles {
+      for part in ["{word}-head", "{word}-tail"] {
+        if shared_places(before, part) > 0 { expect shared_places(after, part) > 0 }
+      }
+    }
+
+    for word in agreed_singles(plain).filter(it => words.has(it)) {
+      for side in ["even", "odd"] { expect written.count("{word}-{side}") <= 1 }
+      for part in ["{word}-head", "{word}-tail"] {
+        expect written.count(part) <= if shared_places(before, part) > 0 { 1 } else { 2 }
+      }
+    }
   }
 }
