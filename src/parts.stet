@@ -1,5 +1,6 @@
 // Finds an edition's sentences among an alignment's passages. Most sentences are one passage, but
 // an editor can put a tag inside one, to share a part of it by hand.
+import bitset { BitSet }
 import ./passage { Passage }
 import ./sentences { spacing }
 
@@ -30,4 +31,56 @@ pub fn parts_of(alignment: [Passage], edition: Size, sentences: [Str]) -> List<L
   }
 
   found
+}
+
+// Cuts passages until each of the singles has the same parts in every edition, and no passage
+// reaches beyond a sentence. Cutting a shared passage cuts all of its sentences, so this may take
+// several rounds.
+pub fn cut_alike(
+  take given: List<Passage>,
+  sentences: [List<Str>],
+  singles: Set<Str>,
+) -> List<Passage> {
+  var alignment = given
+  loop {
+    cuts = cuts_for(alignment, sentences, singles)
+    if cuts.all(offsets => offsets.is_empty()) { return alignment }
+
+    var finer = List<Passage>()
+    for at, passage in alignment {
+      var start = 0
+      for end in cuts[at].list() + [passage.text.size] {
+        finer.push(Passage { ..passage, text: passage.text[start..end].trim_chars(spacing) })
+        start = end
+      }
+    }
+
+    alignment = finer
+  }
+}
+
+// Returns the offsets in each passage where another part has to begin.
+fn cuts_for(alignment: [Passage], sentences: [List<Str>], singles: Set<Str>) -> List<BitSet> {
+  var cuts = List.filled(alignment.size, BitSet.new()), starts = Map<Str, BitSet>()
+  for edition, of_edition in sentences {
+    for part in parts_of(alignment, edition, of_edition).flatten() {
+      if part.in_passage > 0 { cuts[part.passage].add(part.in_passage) }
+      if part.in_sentence > 0 and singles.has(part.sentence) {
+        starts.get_or_insert(part.sentence, BitSet.new()).add(part.in_sentence)
+      }
+    }
+  }
+
+  if starts.is_empty() { return cuts }
+  for edition, of_edition in sentences {
+    for part in parts_of(alignment, edition, of_edition).flatten() {
+      offsets = starts.get(part.sentence) else continue
+      for start in offsets.iter_from(part.in_sentence + 1) {
+        inside = start - part.in_sentence
+        if inside < part.text.size { cuts[part.passage].add(part.in_passage + inside) }
+      }
+    }
+  }
+
+  cuts
 }

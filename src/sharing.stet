@@ -5,6 +5,7 @@
 // kept a single sentence apart is aligned again, and the others stay as they are.
 import bitset { BitSet }
 import ./align { Item, merge_repeats }
+import ./parts { cut_alike }
 import ./passage { Passage }
 import ./sentences { sentences_of }
 import ./ties { Ties }
@@ -12,14 +13,15 @@ import ./ties { Ties }
 // `earlier` has the texts of a source with these passages, and `added` those of the new editions.
 pub fn align_all(passages: [Passage], earlier: [Text], added: [Text]) -> List<Passage> {
   sentences = earlier.map(text => sentences_of(text)) + added.map(text => sentences_of(text))
-  given = align.of_passages(passages)
+  singles = singles_in(sentences)
+  given = cut_alike(align.of_passages(passages), sentences[..earlier.size], singles)
   splits = align.Splits.of(given, sentences[..earlier.size])
   var guess = merge_repeats(given)
   for at, text in added {
     guess = align.with_edition(guess, earlier.size + at, text, splits)
   }
 
-  var ties = Ties.of(given, sentences[..earlier.size], singles_in(sentences))
+  var ties = Ties.of(given, sentences[..earlier.size], singles)
   mend(guess, ties.divide(guess, sentences), sentences.size)
 }
 

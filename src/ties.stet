@@ -16,7 +16,7 @@ pub type Ties {
   sets: UnionFind = UnionFind.new(),
 }
 
-// `given` is a source's alignment as the editor left it, and `sentences` are its editions'.
+// `given` is a source's alignment, cut alike but not yet joined, and `sentences` are its editions'.
 pub fn Ties.of(given: [Passage], sentences: [List<Str>], singles: Set<Str>) -> Ties {
   var ties = Ties {}
   for sentence in singles {
@@ -66,7 +66,6 @@ pub fn Ties.divide(edit self, alignment: [Passage], sentences: [List<Str>]) -> L
   for edition, of_edition in sentences {
     for sentence, parts in parts_of(alignment, edition, of_edition) {
       for part in parts {
-        if part.in_passage > 0 { continue }
         number = @of_singles.get((part.sentence, part.in_sentence))
           else @by_hand.get(Place { edition, sentence, in_sentence: part.in_sentence })
         tie = number.map(it => @sets.find(it))
