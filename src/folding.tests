@@ -358,3 +358,8 @@ test "a single sentence is written once, though it's split for only some of its 
   expect simplify(reader.parse(header + body))
     == header + `Pay {if country = us}$6{else}£5{end} a year.`
 }
+
+test "a new edition shares a repeated tag that an editor has split in only one place" {
+  body = page(`<p{if country = us} id=a{end}>/A./</p>/<p>/B./</p>`)
+  expect added(body, page("<p>/A./</p>/<p>/B./</p>")) == body
+}
