@@ -49,6 +49,13 @@ fn source_of(lines: [Passage], count: Size) -> Source {
   reader.parse(text)
 }
 
+// Adds the editions that the source doesn't have yet.
+fn add_rest(source: Source, copies: [Text]) -> Text {
+  count = source.roster.editions.size
+  newcomers = roster.parse(table_of(List.filled_by(copies.size - count, at => count + at)))
+  folding.add(source, newcomers, copies[count..])
+}
+
 // Returns the sentences that no edition repeats, and whose order among those is agreed.
 fn agreed_singles(copies: [Text]) -> List<Text> {
   pages = copies.map(text => text.lines().map(line => copy line))
@@ -117,8 +124,7 @@ test "add writes an agreed single sentence once" (seed: u64) {
   lines = draw_lines(edit rng)
   copies = source_of(lines, edition_count).copies()
   for count in 1..edition_count {
-    newcomers = roster.parse(table_of(List.filled_by(edition_count - count, at => count + at)))
-    expect_sharing(folding.add(source_of(lines, count), newcomers, copies[count..]), copies)
+    expect_sharing(add_rest(source_of(lines, count), copies), copies)
   }
 }
 
@@ -166,8 +172,7 @@ test "an agreed single sentence is written once however it's split, and splits s
     written = if count == edition_count {
       folding.simplify(before)
     } else {
-      newcomers = roster.parse(table_of(List.filled_by(edition_count - count, at => count + at)))
-      folding.add(before, newcomers, copies[count..])
+      add_rest(before, copies)
     }
 
     after = reader.parse(written)
@@ -185,4 +190,21 @@ test "an agreed single sentence is written once however it's split, and splits s
       }
     }
   }
+}
+
+test "markup that's split in some places is shared wherever it can be" (seed: u64) {
+  var rng = random.new(seed)
+  var lines = draw_lines(edit rng)
+  for edit line in lines {
+    if line.text == "<p>" and rng.below(3) == 0 { line.text = `<p{if side != even}re{end}>` }
+  }
+
+  source = source_of(lines, edition_count)
+  var results: List<Text> = [folding.simplify(source)]
+  results.push(folding.retire(source, BitSet.of([1, 3])) else panic("two editions are left"))
+  for count in 1..edition_count {
+    results.push(add_rest(source_of(lines, count), source.copies()))
+  }
+
+  for written in results { expect needless_repeat(reader.parse(written)) is none }
 }
