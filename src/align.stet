@@ -34,6 +34,8 @@ pub fn Splits.of(alignment: [Passage], sentences: [List<Str>]) -> Splits {
   splits
 }
 
+pub fn Splits.is_empty(self) -> Bool { @parts.is_empty() }
+
 // Adds an edition that the alignment doesn't have yet.
 pub fn with_edition(
   take alignment: List<Passage>,

@@ -5,7 +5,7 @@
 // kept a single sentence apart is aligned again, and the others stay as they are.
 import bitset { BitSet }
 import ./align { Item, merge_repeats }
-import ./parts { cut_alike }
+import ./parts { cut_alike, rejoin }
 import ./passage { Passage }
 import ./sentences { sentences_of }
 import ./ties { Ties }
@@ -22,7 +22,11 @@ pub fn align_all(passages: [Passage], earlier: [Text], added: [Text]) -> List<Pa
   }
 
   var ties = Ties.of(given, sentences[..earlier.size], singles)
-  mend(guess, ties.divide(guess, sentences), sentences.size)
+  mended = mend(guess, ties.divide(guess, sentences), sentences.size)
+  if splits.is_empty() { return mended }
+
+  // A sentence whose parts found nothing to share may still be shared whole.
+  merge_repeats(rejoin(mended, sentences))
 }
 
 fn singles_in(sentences: [List<Str>]) -> Set<Str> {

@@ -2,7 +2,7 @@
 // edition, and so has a part that an editor has shared by hand. Other text has none.
 import bitset { BitSet }
 import graph { UnionFind }
-import ./parts { Part, parts_of }
+import ./parts { parts_of, shared_by_hand }
 import ./passage { Passage }
 
 // Where a part begins in one edition's text.
@@ -41,23 +41,6 @@ pub fn Ties.of(given: [Passage], sentences: [List<Str>], singles: Set<Str>) -> T
   }
 
   ties
-}
-
-// Returns the positions of the passages that aren't the same part of the same sentence in all of
-// their editions. That leaves out a split whose other editions have been retired.
-fn shared_by_hand(given: [Passage], sentences: [List<Str>]) -> BitSet {
-  var shared = BitSet.new(), first_uses: List<Part?> = List.filled(given.size, none)
-  for edition, of_edition in sentences {
-    for part in parts_of(given, edition, of_edition).flatten() {
-      if first_uses[part.passage] is some(first) {
-        if part != first { shared.add(part.passage) }
-      } else {
-        first_uses[part.passage] = part
-      }
-    }
-  }
-
-  shared
 }
 
 // Divides each passage into one for each tie that it has in some edition.
