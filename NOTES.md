@@ -1,24 +1,25 @@
 # Notes
 
 ## Open questions about the spec
-- **Is a title one edition, or a magazine with several?** Both work. Each row of the table is an
-  edition, and an optional `title` column says which magazine it belongs to.
-- **Does a nested condition have to be exact by itself?** It's taken to be exact among the editions
-  that reach it, so inside `{if country = uk}` a test needn't mention the country again.
-- **Should a trait win even if it fits by coincidence?** It does, since the spec prefers traits. If
-  a title's only edition is also the only Irish one, its masthead is under `country = ie`.
+None.
 
 ## Rules that must always hold
 1. Expanding the source for any edition that I supplied gives back its copy, byte for byte.
 2. A condition selects precisely the editions that contain its passage.
 3. After I retire a title, no branch is left that none of the surviving editions can reach.
 4. Adding or retiring editions never changes the text of the others.
-5. A sentence that several editions share, in the same order, is written once, so that one
-   correction reaches them all.
+5. A sentence that no edition repeats, and whose order the editions agree on, is written once,
+   however much markup or how many dividers stand around it, so that one correction reaches them
+   all. Only the parts of a sentence that I've shared by hand come before that.
 6. A command that fails or is interrupted never leaves me with half a source, and no command
    writes over one of its inputs, unless it's the source that I asked it to rewrite.
 
 ## Other rules
+- A title can be one edition, or a magazine with several. The `title` column is optional.
+- A nested condition is exact among the editions that reach it, so inside `{if country = uk}` a test
+  needn't mention the country again.
+- A trait wins even if it fits by coincidence. If a title's only edition is also the only Irish one,
+  its masthead is under `country = ie`.
 - A condition's length is one for each test, and one for each value that it lists, where a title
   counts as four values and an edition's name as seven. So a long test on traits can lose to a short
   list. The search for the shortest is greedy, and writes at most eight alternatives joined by `or`.
@@ -26,13 +27,14 @@
   that's added to a source by hand gets whatever they select, while `add` gives it its own copy.
 - A choice's branches go from the fewest editions to the most.
 - A sentence ends at a line break, at `。！？`, or at `.!?…؟।` before a space, unless a small letter
-  comes next or the word is Dr., Mr., Mrs., Ms., Prof. or St. Sentences are shared only if they're
-  identical, so copies that are wrapped differently share less.
-- A sentence is written twice if the editions have it in conflicting places. If one edition repeats
-  a sentence, which of those places the others share is a best guess.
+  comes next or the word is Dr., Mr., Mrs., Ms., Prof. or St.
+- Where the editions disagree about the order of single sentences, some of those are still shared,
+  and repeated sentences give way to them too. Which ones are shared is a best guess.
+- Mending a single sentence may pair the repeated ones around it anew, as far as the nearest single
+  sentences that every edition shares.
 - Spacing and line endings are text, so copies that differ in them get conditions for that.
 - `add`, `retire` and `simplify` write all conditions anew, and drop any text that no edition
-  reaches. Parts of a sentence that an editor has shared by hand stay shared.
+  reaches.
 - A condition that names a column or a value that isn't in the table is refused, as a likely typo.
   So is a source whose conditions are nested more than about 4,000 deep.
 - `retire` refuses an unknown name, a `--where` that fits nobody, retiring every edition, and a name

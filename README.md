@@ -49,6 +49,28 @@ A source is the table, a line of `---`, and the text. You can edit both parts.
 - A line that has only a tag adds nothing to the text, not even a line break.
 - `{{` is a plain brace. `{}` is nothing, and keeps a tag from being alone on its line.
 
+## What's written once
+
+A sentence is *single* if no edition has it more than once. After `fold`, `add`, `retire` and
+`simplify`, a single sentence is written once, however much markup or how many dividers stand around
+it, and whatever the order of the table's rows. Only the editions in the new source count. If a
+source has a single sentence twice, `simplify` mends it.
+
+The limits:
+- A single sentence may be written more than once if the editions disagree about its order among
+  the single sentences. They can do so directly, as with "A. B." and "B. A.", or through a chain of
+  editions, as with "A. B.", "B. C." and "C. A.".
+- A sentence that some edition repeats, such as `<p>` or `* * *`, gives way to the single ones, and
+  is written as often as that needs. It's still shared where it isn't in the way, but which of its
+  places are paired is a best guess. So an opening tag may be shared while its closing tag isn't.
+- The parts of a sentence that you've shared by hand, as in
+  `Pay {if country = us}$6{else}£5{end} a year.`, stay shared, and that comes first. They count in
+  the order as single sentences do, even if they're repeated, so they can keep a single sentence
+  apart. If a single sentence is split like this in one place, it's split alike for all of its
+  editions. A repeated one that's whole in another place stays whole there.
+- Sentences have to be identical to be shared, and a line break ends one. So copies that are wrapped
+  differently share less, and a tag on a sentence's line may count as part of that sentence.
+
 ## What's proved, checked and tested
 
 **Proved,** for every run that finishes:
@@ -66,7 +88,8 @@ back, and checks that each edition expands to its text byte for byte, and that s
 each branch. If not, it stops with a panic and writes nothing. It's proved that none of the four can
 skip this check. The part that looks for unreached branches is only tested.
 
-**Only tested:** that a shared sentence is written once, that conditions are short and prefer
-traits, that `retire` picks the editions that you named, that no input is overwritten, and that a
-rewrite in place survives a crash or a second run beside it. A script runs every command on 500
-editions of a page with 400 sentences, in a few seconds.
+**Only tested:** the rules on what's written once, which are tried on drawn pages and sources
+through all four commands. It's also only tested that conditions are short and prefer traits, that
+`retire` picks the editions that you named, that no input is overwritten, and that a rewrite in
+place survives a crash or a second run beside it. Two scripts run the commands on 500 editions in a
+few seconds, one for a page with 400 sentences, and one for a page with repeated markup.
