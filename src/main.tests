@@ -160,9 +160,11 @@ test "a name that's both an edition and a title has to mean one thing" with scen
   })
 }
 
+const listed_source = source_text.replace("country = us", "edition = garden-us")
+
 test "simplify rewrites a list as a test on a trait" with scenarios {
   with_tool(() => {
-    write_file("listed.src", source_text.replace("country = us", "edition = garden-us"))
+    write_file("listed.src", listed_source)
     expect run_command("simplify listed.src") == CommandResult { stdout: source_text }
   })
 }
@@ -210,4 +212,51 @@ test "whatever fails, a source is the old one or the new one" with scenarios {
   with_tool(() => check_all_or_nothing("retire page.src yachts -o page.src", reads: [
     "simplify page.src",
   ]))
+}
+
+// The ways to put a new source in the place of an earlier one.
+const replacements: List<Text> = [
+  "retire page.src yachts -o page.src",
+  "add page.src new.csv copies -o page.src",
+  "simplify page.src -o page.src",
+  "fold editions.csv copies -o page.src",
+  "simplify garden.src -o page.src",
+]
+
+fn with_sources(scene: fn()) {
+  with_tool(() => {
+    write_file("page.src", listed_source)
+    write_file("garden.src", garden_source)
+    scene()
+  })
+}
+
+test "each of the commands that are interrupted below does change the source" with scenarios {
+  with_sources(() => {
+    expect run_command(each(replacements)) == CommandResult {}
+    expect read_file("page.src") != listed_source
+  })
+}
+
+test "whatever fails, every command leaves the old source or the new, byte for byte"
+    with scenarios {
+  with_sources(() => check_all_or_nothing(each(replacements)))
+}
+
+test "whatever fails, a first source is whole or isn't there" with scenarios {
+  command = each("fold editions.csv copies", "retire page.src yachts")
+  with_tool(() => check_all_or_nothing("{command} -o new.src"))
+}
+
+test "whatever fails, each published page is the old one or the new one" with scenarios {
+  with_tool(() => {
+    for (name, _) in copies { write_file("pages/{name}.txt", "Old.") }
+    outcome = simulate(() => run_command("publish page.src --into pages"))
+    for (name, text) in copies {
+      page = read_file("pages/{name}.txt")
+      expect page == text or (page == "Old." and outcome.exit_code != 0)
+    }
+
+    expect read_file("page.src") == source_text
+  })
 }
