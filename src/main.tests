@@ -1,4 +1,6 @@
 // These tests run the real main on a simulated machine.
+import sim
+import tasks
 import server/scenarios {
   CommandResult, check_all_or_nothing, check_concurrent, read_file, run_command, start_command,
   write_file,
@@ -201,11 +203,21 @@ table Concurrent | arguments: Str {
   expand         | "expand page.src garden-us"
 }
 
-test "two commands at once act as if one ran after the other" (
-  first: Concurrent,
-  second: Concurrent,
-) with scenarios {
-  with_tool(() => check_concurrent(first.arguments, second.arguments))
+test "two commands at once act as if one ran after the other" with scenarios {
+  (first, second) = (each(Concurrent.all), each(Concurrent.all))
+  with_sources(() => check_concurrent(first.arguments, second.arguments))
+}
+
+// A command that doesn't read the file that it replaces gives way to one that's rewriting it.
+test "a source that's replaced during another command is replaced before or after it"
+    with scenarios {
+  replacement = each("fold new.csv copies -o page.src", "simplify garden.src -o page.src")
+  other = each(Concurrent.all).arguments
+  with_sources(() => if each(true, false) {
+    check_concurrent(replacement, other, busy: ["busy"])
+  } else {
+    check_concurrent(other, replacement, busy: ["busy"])
+  })
 }
 
 test "whatever fails, a source is the old one or the new one" with scenarios {
@@ -258,5 +270,25 @@ test "whatever fails, each published page is the old one or the new one" with sc
     }
 
     expect read_file("page.src") == source_text
+  })
+}
+
+test "a fold beside a rewrite either stands, or says that the file is busy" with scenarios {
+  with_tool(() => {
+    folded = run_command("fold new.csv copies").stdout
+    sim.set_max_delay(4s)
+    (outcome, _) = simulate(
+      only: [],
+      () => tasks.all(
+        () => run_command("fold new.csv copies -o page.src"),
+        () => run_command("retire page.src yachts -o page.src"),
+      ),
+    )
+    if outcome.exit_code == 0 {
+      expect read_file("page.src") == folded
+    } else {
+      expect outcome == unreadable(`"page.src": it's busy`)
+      expect read_file("page.src") == garden_source
+    }
   })
 }
