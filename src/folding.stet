@@ -4,7 +4,7 @@ import ./arrange { arrange }
 import ./nest { nest }
 import ./passage { Passage }
 import ./reader
-import ./roster { Roster }
+import ./roster { Roster, can_join }
 import ./sharing { align_all }
 import ./source { Source, text_for }
 import ./spacing { with_spacing }
@@ -41,6 +41,7 @@ pub fn retire(source: Source, rows: BitSet) -> Text? {
 // `copies` has a text for each of the newcomers.
 pub fn add(source: Source, newcomers: Roster, copies: [Text]) -> Text {
   require copies.size == newcomers.editions.size
+  claim succeeds == can_join(source.roster, newcomers)
   claim if succeeds {
     is_faithful(result, source.roster.joined(newcomers), source.copies() + copies)
   }

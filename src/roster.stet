@@ -13,8 +13,27 @@ pub data Edition { values: List<Text> }
 
 pub fn Edition.name(self) -> Str { @values[name_column] }
 
-// There's at least one edition, each has a value in every column, and no two share a name.
 pub type Roster { pub readonly columns: List<Text>, pub readonly editions: List<Edition> }
+  // There's at least one edition, and each has a value in every column.
+  claim not @columns.is_empty() and not @editions.is_empty()
+  claim every edition in @editions { edition.values.size == @columns.size }
+  // No two columns share a name, and nor do two editions.
+  claim all_differ(@columns)
+  claim names_differ(@editions)
+
+spec fn all_differ(names: [Text]) -> Bool {
+  every later in 0..names.size {
+    every earlier in 0..later { names[earlier] != names[later] }
+  }
+}
+
+spec fn names_differ(editions: [Edition]) -> Bool {
+  every later in 0..editions.size {
+    every earlier in 0..later {
+      editions[earlier].values.get(name_column) != editions[later].values.get(name_column)
+    }
+  }
+}
 
 // A mistake in a table or a source.
 pub data Mistake { line: Int, message: Text }
@@ -26,6 +45,11 @@ pub fn parse(text: Str) -> Roster {
 
   var editions = List<Edition>(), taken = Set<Text>()
   while next_row(edit reader) is some(values) {
+    invariant names_differ(editions)
+    invariant every edition in editions {
+      edition.values.size == columns.size and taken.has(unicode.name_key(edition.name()))
+    }
+
     if problem_with_row(values, columns.size, edit taken) is some(message) {
       fail Mistake { line: reader.line, message }
     }
@@ -51,8 +75,12 @@ fn next_row(edit reader: csv.Reader) -> List<Text>? {
 }
 
 fn problem_with_columns(columns: [Text]) -> Text? {
+  claim if result is none { all_differ(columns) }
+
   var seen = Set<Text>()
-  for column in columns {
+  for at, column in columns {
+    invariant all_differ(columns[..at]) and every earlier in columns[..at] { seen.has(earlier) }
+
     if column.is_empty() or column == end_marker { return "a column has no name" }
     if not seen.add(column) { return "two columns are called '{column}'" }
   }
@@ -126,12 +154,24 @@ pub fn Roster.editions_in(self, rows: BitSet) -> List<read Edition> {
 
 // Returns the roster without these rows, or none if that would leave it empty.
 pub fn Roster.without(self, rows: BitSet) -> Roster? {
+  claim (result is none) == every row in 0..@editions.size { rows.has(row) }
+  claim if result is some(survivors) {
+    survivors.columns == @columns and survivors.editions == editions_outside(@editions, rows)
+  }
+
   var editions = List<Edition>()
   for row, edition in @editions {
+    invariant editions == editions_outside(@editions[..row], rows)
+
     if not rows.has(row) { editions.push(edition) }
   }
 
   if editions.is_empty() { none } else { Roster { columns: @columns, editions } }
+}
+
+// The editions that aren't in these rows, in their order.
+pub spec fn editions_outside(editions: [Edition], rows: BitSet) -> [Edition] {
+  range_list(0, editions.size).filter(row => not rows.has(row)).map(row => editions[row])
 }
 
 // Why two tables can't be joined.
@@ -139,6 +179,9 @@ pub data Clash { message: Text }
 
 // Returns this roster with the newcomers at its end. Their columns may be in another order.
 pub fn Roster.joined(self, newcomers: Roster) -> Roster {
+  claim succeeds == can_join(self, newcomers)
+  claim if succeeds { is_join(result, self, newcomers) }
+
   if Set.of(newcomers.columns) != Set.of(@columns)
       or newcomers.columns[name_column] != @columns[name_column] {
     fail Clash { message: "the table needs the source's columns: {@columns.join(", ")}" }
@@ -156,4 +199,33 @@ pub fn Roster.joined(self, newcomers: Roster) -> Roster {
   }
 
   Roster { columns: @columns, editions }
+}
+
+// The tables have the same columns, the same one first, and no name in common.
+pub spec fn can_join(earlier: Roster, newcomers: Roster) -> Bool {
+  (every heading in earlier.columns { newcomers.columns.has(heading) })
+    and (every heading in newcomers.columns { earlier.columns.has(heading) })
+    and earlier.columns[0] == newcomers.columns[0]
+    and every newcomer in newcomers.editions {
+      every edition in earlier.editions {
+        unicode.name_key(edition.name()) != unicode.name_key(newcomer.name())
+      }
+    }
+}
+
+// The earlier editions are as they were. The newcomers follow in their order, and each of their
+// values is under the heading that it had.
+pub spec fn is_join(joined: Roster, earlier: Roster, newcomers: Roster) -> Bool {
+  joined.columns == earlier.columns
+    and joined.editions.size == earlier.editions.size + newcomers.editions.size
+    and joined.editions[..earlier.editions.size] == earlier.editions
+    and every at, newcomer in newcomers.editions {
+      every column, heading in joined.columns {
+        any theirs in 0..newcomers.columns.size {
+          newcomers.columns[theirs] == heading
+            and newcomer.values[theirs]
+              == joined.editions[earlier.editions.size + at].values[column]
+        }
+      }
+    }
 }

@@ -38,3 +38,22 @@ test "a table that's accepted reads back the same" (column: Text, name: Text, va
   roster = parse(writer.take_text()) catch _ { return }
   expect parse(roster.to_csv()) == roster
 }
+
+test "leaving out rows keeps the others, in order" {
+  roster = parse("edition,x\na,1\nb,2\nc,3\nd,4\n")
+  expect roster.without(BitSet.of([0, 2, 9]))?.to_csv() == "edition,x\nb,2\nd,4\n"
+  expect roster.without(BitSet.new()) == roster
+  expect roster.without(roster.all_rows()) is none
+}
+
+// Swapping two columns wouldn't tell an order from its inverse, so this rotates three.
+test "newcomers' traits go under their own headings" {
+  roster = parse("edition,x,y,z\na,x1,y1,z1\n")
+  newcomers = parse("edition,y,z,x\nc,y2,z2,x2\nb,y3,z3,x3\n")
+  expect roster.joined(newcomers).to_csv() == "edition,x,y,z\na,x1,y1,z1\nc,x2,y2,z2\nb,x3,y3,z3\n"
+}
+
+test "a newcomer can't have a name that differs only in case, or one more column" {
+  newcomers = parse(each("edition,x\nb,1\nÉ,2\n", "edition,x,y\nb,1,2\n"))
+  expect parse("edition,x\né,1\n").joined(newcomers) fails Clash { .. }
+}
