@@ -6,7 +6,7 @@ import ./passage { Passage }
 import ./reader
 import ./roster { Roster, can_join }
 import ./sharing { align_all }
-import ./source { Source, text_for }
+import ./source { Source, has_no_dead_branch, text_for }
 import ./spacing { with_spacing }
 import ./writer
 
@@ -67,6 +67,7 @@ fn is_faithful(written: Str, roster: Roster, copies: [Text]) -> Bool {
   claim if result {
     reader.parse(written) returns source
       and source.roster == roster
+      and has_no_dead_branch(source.body, roster.editions)
       and every row, edition in roster.editions {
         text_for(source.body, edition) == copies[row].bytes
       }

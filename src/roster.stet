@@ -144,6 +144,8 @@ pub fn Roster.editions_in(self, rows: BitSet) -> List<read Edition> {
     if rows.has(row) { result.has(edition) }
   }
 
+  claim if every row in 0..@editions.size { rows.has(row) } { result == @editions }
+
   var editions = List<read Edition>()
   for row, edition in @editions {
     if rows.has(row) { editions.push(edition) }

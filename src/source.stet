@@ -37,7 +37,12 @@ pub fn Source.expand(self, edition: Edition) -> Text {
 }
 
 // Returns each edition's text, in the roster's order.
-pub fn Source.copies(self) -> List<Text> { @roster.editions.map(edition => @expand(edition)) }
+pub fn Source.copies(self) -> List<Text> {
+  claim result.size == @roster.editions.size
+  claim every row, edition in @roster.editions { result[row].bytes == text_for(@body, edition) }
+
+  @roster.editions.map(edition => @expand(edition))
+}
 
 fn add_expansion(edit out: Text, nodes: [Node], edition: Edition) {
   claim out.bytes == (old out).bytes + text_for(nodes, edition)
@@ -52,24 +57,77 @@ fn add_expansion(edit out: Text, nodes: [Node], edition: Edition) {
   }
 }
 
-// Returns true if every branch is taken by some edition.
+// Each branch of these nodes, however deep, is the one that some reader gets.
+pub spec fn has_no_dead_branch(nodes: [Node], readers: [read Edition]) -> Bool {
+  every node in nodes {
+    if node is :choice(branches) {
+      every at, branch in branches {
+        not takers_of(branches, at, readers).is_empty()
+          and has_no_dead_branch(branch.body, takers_of(branches, at, readers))
+      }
+    }
+  }
+}
+
+// The readers for whom this is the first branch that fits, and so the one that `text_for` expands.
+spec fn takers_of(branches: [Branch], at: Int, readers: [read Edition]) -> [read Edition] {
+  readers.filter(edition => branches.find_where(branch => branch.accepts(edition)) == at)
+}
+
 pub fn Source.uses_every_branch(self) -> Bool {
+  claim result == has_no_dead_branch(@body, @roster.editions)
+
   all_are_reached(@body, @roster.editions_in(@roster.all_rows()))
 }
 
 // `readers` are the editions that reach these nodes.
 fn all_are_reached(nodes: [Node], readers: [read Edition]) -> Bool {
-  for node in nodes {
+  claim result == has_no_dead_branch(nodes, readers)
+
+  for done, node in nodes {
+    invariant has_no_dead_branch(nodes[..done], readers)
+
     :choice(branches) = node else continue
     var others = copy readers
-    for branch in branches {
+    proof none_left_out(branches, readers)
+    for at, branch in branches {
+      invariant others == left_after(branches, at, readers)
+      invariant every earlier in 0..at {
+        not takers_of(branches, earlier, readers).is_empty()
+          and has_no_dead_branch(branches[earlier].body, takers_of(branches, earlier, readers))
+      }
+
+      proof split_readers(branches, at, readers)
       takers = others.filter(edition => branch.accepts(edition))
+      prove takers == takers_of(branches, at, readers)
       if takers.is_empty() or not all_are_reached(branch.body, takers) { return false }
       others.retain(edition => not branch.accepts(edition))
     }
   }
 
   true
+}
+
+// The readers that none of the first `count` branches accepts.
+spec fn left_after(branches: [Branch], count: Int, readers: [read Edition]) -> [read Edition] {
+  readers.filter(
+    edition => not (branches.find_where(branch => branch.accepts(edition)) is some(at)
+      and at < count)
+  )
+}
+
+proof fn none_left_out(branches: [Branch], readers: [read Edition]) {
+  claim left_after(branches, 0, readers) == readers
+}
+
+proof fn split_readers(branches: [Branch], at: Int, readers: [read Edition]) {
+  require 0 <= at < branches.size
+  claim left_after(branches, at, readers).filter(edition => branches[at].accepts(edition))
+    == takers_of(branches, at, readers)
+  claim left_after(branches, at, readers).filter(edition => not branches[at].accepts(edition))
+    == left_after(branches, at + 1, readers)
+
+  if not readers.is_empty() { split_readers(branches, at, readers[..readers.size - 1]) }
 }
 
 // Returns each text that some edition reaches, with the editions that do.
