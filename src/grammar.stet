@@ -1,0 +1,135 @@
+// What the text of a source means for one edition, byte by byte, as README.md gives it. The reader
+// is proved against this, so it has to stay apart from the code: it shares no function or constant
+// with it, and builds no conditions or branches.
+//
+// A function here takes the text from some point on, and returns what's left after the part that it
+// reads. What it makes of a malformed text doesn't matter, since the reader refuses those.
+
+// An edition's row of the table.
+pub spec data Row { headings: [Text], cells: [Text] }
+
+pub spec fn cell_under(heading: [u8], row: Row) -> [u8] {
+  column = row.headings.find_where(it => it.bytes == heading) else return []
+  if row.cells.get(column) is some(cell) { cell.bytes } else { [] }
+}
+
+// ## Words
+
+pub spec fn after_blanks(text: [u8]) -> [u8] {
+  claim result.size <= text.size
+
+  text[(text.find_where(byte => byte is not ' ' | '\t') else text.size)..]
+}
+
+pub proof fn blanks_are_skipped_once(text: [u8]) {
+  about after_blanks
+  claim after_blanks(after_blanks(text)) == after_blanks(text)
+}
+
+pub spec fn ends_word(byte: u8) -> Bool {
+  byte is ' ' | '\t' | '\r' | '\n' | '=' | '!' | '(' | ')' | ',' | '"' | '{' | '}'
+}
+
+pub spec fn bare_word(text: [u8]) -> [u8] {
+  claim result.is_prefix_of(text)
+
+  text[..(text.find_where(byte => ends_word(byte)) else text.size)]
+}
+
+pub spec fn after_symbol(symbol: [u8], text: [u8]) -> [u8]? {
+  claim if result is some(rest) { rest.size + symbol.size <= text.size }
+
+  if symbol.is_prefix_of(after_blanks(text)) { after_blanks(text)[symbol.size..] } else { none }
+}
+
+pub spec fn after_keyword(keyword: [u8], text: [u8]) -> [u8]? {
+  claim if result is some(rest) { rest.size + keyword.size <= text.size }
+
+  if bare_word(after_blanks(text)) == keyword { after_blanks(text)[keyword.size..] } else { none }
+}
+
+pub spec data Word { bytes: [u8], rest: [u8] }
+
+pub spec fn word_at(text: [u8]) -> Word {
+  claim result.rest.size <= text.size
+
+  if after_symbol("\"", text) is some(inside) { return quoted_word(inside) }
+  bytes = bare_word(after_blanks(text))
+  Word { bytes, rest: after_blanks(text)[bytes.size..] }
+}
+
+// `text` begins inside the quotes, where two quotes stand for one.
+pub spec fn quoted_word(text: [u8]) -> Word {
+  claim result.rest.size <= text.size
+
+  quote = text.find_where(byte => byte == '"') else return Word { bytes: text, rest: [] }
+  if text.get(quote + 1) != '"' {
+    return Word { bytes: text[..quote], rest: text[quote + 1..] }
+  }
+
+  more = quoted_word(text[quote + 2..])
+  Word { bytes: text[..quote + 1] + more.bytes, rest: more.rest }
+}
+
+// ## Conditions
+
+pub spec data Verdict { holds: Bool, rest: [u8] }
+
+// `a = 1 or b = 2 and c = 3`
+pub spec fn condition_at(text: [u8], row: Row) -> Verdict {
+  claim result.rest.size <= text.size
+
+  first = conjunction_at(text, row)
+  rest = after_keyword("or", first.rest) else return first
+  others = condition_at(rest, row)
+  Verdict { holds: first.holds or others.holds, rest: others.rest }
+}
+
+// `b = 2 and c = 3`
+pub spec fn conjunction_at(text: [u8], row: Row) -> Verdict {
+  claim result.rest.size <= text.size
+
+  first = test_at(text, row)
+  rest = after_keyword("and", first.rest) else return first
+  others = conjunction_at(rest, row)
+  Verdict { holds: first.holds and others.holds, rest: others.rest }
+}
+
+// `a = 1`, `a != 1`, `a in (1, 2)` or `a not in (1, 2)`
+pub spec fn test_at(text: [u8], row: Row) -> Verdict {
+  claim result.rest.size <= text.size
+
+  heading = word_at(text)
+  cell = cell_under(heading.bytes, row)
+  if after_symbol("!=", heading.rest) is some(rest) {
+    Verdict { holds: word_at(rest).bytes != cell, rest: word_at(rest).rest }
+  } else if after_symbol("=", heading.rest) is some(rest) {
+    Verdict { holds: word_at(rest).bytes == cell, rest: word_at(rest).rest }
+  } else if after_keyword("not", heading.rest) is some(rest) {
+    Verdict { holds: not membership_at(rest, cell).holds, rest: membership_at(rest, cell).rest }
+  } else {
+    membership_at(heading.rest, cell)
+  }
+}
+
+// `in (1, 2)`
+pub spec fn membership_at(text: [u8], cell: [u8]) -> Verdict {
+  claim result.rest.size <= text.size
+
+  list_at(after_symbol("(", after_keyword("in", text) else []) else [], cell)
+}
+
+// `1, 2)`
+pub spec fn list_at(text: [u8], cell: [u8]) -> Verdict {
+  claim result.rest.size <= text.size
+
+  first = word_at(text)
+  if after_symbol(",", first.rest) is some(rest) {
+    Verdict {
+      holds: first.bytes == cell or list_at(rest, cell).holds,
+      rest: list_at(rest, cell).rest,
+    }
+  } else {
+    Verdict { holds: first.bytes == cell, rest: after_symbol(")", first.rest) else [] }
+  }
+}
