@@ -133,3 +133,74 @@ pub spec fn list_at(text: [u8], cell: [u8]) -> Verdict {
     Verdict { holds: first.bytes == cell, rest: after_symbol(")", first.rest) else [] }
   }
 }
+
+// ## Tags and text
+
+// `{if …}` opens a choice and begins its first branch. A branch says whether the edition meets its
+// condition, and every edition meets `{else}`.
+pub spec type Piece = byte(u8) | opening | branch(Bool) | closing
+
+pub spec data TagRead { pieces: [Piece], rest: [u8] }
+
+// `text` begins just after the tag's opening brace.
+pub spec fn tag_at(text: [u8], row: Row) -> TagRead {
+  claim result.rest.size <= text.size
+
+  if text.first() == '}' {
+    TagRead { pieces: [], rest: text[1..] }
+  } else if after_keyword("if", text) is some(rest) {
+    closed([:opening, :branch(condition_at(rest, row).holds)], condition_at(rest, row).rest)
+  } else if after_keyword("elif", text) is some(rest) {
+    closed([:branch(condition_at(rest, row).holds)], condition_at(rest, row).rest)
+  } else if after_keyword("else", text) is some(rest) {
+    closed([:branch(true)], rest)
+  } else {
+    closed([:closing], after_keyword("end", text) else [])
+  }
+}
+
+spec fn closed(pieces: [Piece], rest: [u8]) -> TagRead {
+  TagRead { pieces, rest: after_symbol("}", rest) else [] }
+}
+
+pub spec fn is_padding(byte: u8) -> Bool { byte is ' ' | '\t' | '\r' }
+
+pub spec fn after_padding(text: [u8]) -> [u8] {
+  claim result.size <= text.size
+
+  text[(text.find_where(byte => not is_padding(byte)) else text.size)..]
+}
+
+pub spec fn begins_with_tag(text: [u8]) -> Bool { text.get(0) == '{' and text.get(1) != '{' }
+
+// Returns the next line and on, if this one has only padding left.
+pub spec fn after_line_end(text: [u8]) -> [u8]? {
+  claim if result is some(rest) { rest.size <= text.size }
+
+  rest = after_padding(text)
+  if rest.is_empty() { rest } else if rest[0] == '\n' { rest[1..] } else { none }
+}
+
+// Reads a whole line, if it has one tag and otherwise only padding.
+pub spec fn lone_tag_at(line: [u8], row: Row) -> TagRead? {
+  claim if result is some(tag) { tag.rest.size < line.size }
+
+  if not begins_with_tag(after_padding(line)) { return none }
+  tag = tag_at(after_padding(line)[1..], row)
+  TagRead { pieces: tag.pieces, rest: try after_line_end(tag.rest) }
+}
+
+pub spec fn pieces_of(text: [u8], starts_line: Bool, row: Row) -> [Piece] {
+  decreases text.size
+
+  first = text.first() else return []
+  if starts_line and lone_tag_at(text, row) is some(tag) {
+    tag.pieces + pieces_of(tag.rest, true, row)
+  } else if begins_with_tag(text) {
+    tag_at(text[1..], row).pieces + pieces_of(tag_at(text[1..], row).rest, false, row)
+  } else if first == '{' {
+    [Piece.byte('{')] + pieces_of(text[2..], false, row)
+  } else {
+    [Piece.byte(first)] + pieces_of(text[1..], first == '\n', row)
+  }
+}

@@ -1,7 +1,13 @@
 // Reads a source: the table of editions, a line of `---`, and then the text with its tags.
+part proofs/reader
+
 import scan
-import ./condition { Condition, eat_keyword, eat_symbol }
-import ./roster { Mistake, Roster }
+import ./condition { Condition, eat_keyword, eat_symbol, row_of }
+import ./grammar {
+  Piece, Row, after_line_end, after_padding, begins_with_tag, is_padding, lone_tag_at, pieces_of,
+  tag_at,
+}
+import ./roster { Edition, Mistake, Roster }
 import ./source { Branch, Node, Source }
 
 // A line that has one tag, and otherwise only these, adds nothing to the text.
@@ -13,9 +19,9 @@ type TagKind = opening(Condition) | alternative(Condition?) | closing | empty
 data Tag { kind: TagKind, offset: Size }
 
 pub fn parse(text: Str) -> Source {
-  var input = scan.new(text)
+  var input = scan.new(text), starts_line = true
   roster = roster.parse(read_table(edit input))
-  (body, stray) = read_body(edit input, roster) catch e {
+  (body, stray) = read_body(edit input, edit starts_line, roster) catch e {
     match e {
       scan.ParseError(error) => fail Mistake { line: error.line, message: error.message }
       TooDeep(_) => fail mistake_at(text, input.offset(), "the conditions are nested too deeply")
@@ -45,19 +51,23 @@ fn read_table(edit input: scan.Scanner) -> Text {
 }
 
 // Reads up to the tag that ends this body, and returns that too, or none at the end of the text.
-fn read_body(edit input: scan.Scanner, roster: Roster) -> (List<Node>, Tag?) {
+fn read_body(
+  edit input: scan.Scanner,
+  edit starts_line: Bool,
+  roster: Roster,
+) -> (List<Node>, Tag?) {
   max_depth 4096
 
   var nodes = List<Node>()
   loop {
-    (text, next) = read_text_and_tag(edit input, roster)
+    (text, next) = read_text_and_tag(edit input, edit starts_line, roster)
     if not text.is_empty() { nodes.push(:text(text)) }
     tag = next else return (nodes, none)
     :opening(first) = tag.kind else return (nodes, tag)
 
     var branches = List<Branch>(), condition: Condition? = first
     loop {
-      (body, ending) = read_body(edit input, roster)
+      (body, ending) = read_body(edit input, edit starts_line, roster)
       end = ending else fail input.error_at(tag.offset, "this \{if} has no \{end}")
       branches.push(Branch { condition, body })
       :alternative(following) = end.kind else break
@@ -72,35 +82,82 @@ fn read_body(edit input: scan.Scanner, roster: Roster) -> (List<Node>, Tag?) {
   }
 }
 
-// Reads text, and the first tag after it that isn't the empty one.
-fn read_text_and_tag(edit input: scan.Scanner, roster: Roster) -> (Text, Tag?) {
+// Reads text, and the first tag after it that isn't the empty one. `starts_line` says whether the
+// input is at the start of a line.
+fn read_text_and_tag(
+  edit input: scan.Scanner,
+  edit starts_line: Bool,
+  roster: Roster,
+) -> (Text, Tag?) {
+  claim if succeeds and result.1 is some(tag) { tag.kind is not :empty }
+  claim if succeeds {
+    every edition in roster.editions {
+      pieces_of(old input.rest, old starts_line, row_of(edition, roster))
+        == plain(result.0) + pieces_from(result.1, input.rest, starts_line, edition, roster)
+    }
+  }
+
   var text = ""
   loop {
-    text.add(input.eat_until('{'))
-    if input.is_at_end() { return (text, none) }
+    invariant every edition in roster.editions {
+      pieces_of(old input.rest, old starts_line, row_of(edition, roster))
+        == plain(text) + pieces_of(input.rest, starts_line, row_of(edition, roster))
+    }
+
+    spec (before, was_at_start) = (input.rest.bytes, starts_line)
+    run = input.eat_until('{')
+    prove before == run.bytes + input.rest.bytes
+    prove every edition in roster.editions {
+      if not begins_with_tag(input.rest) {
+        pieces_of(before, was_at_start, row_of(edition, roster))
+          == plain(run) + pieces_of(input.rest, false, row_of(edition, roster))
+      }
+    } by {
+      run_without_tag(run, was_at_start, input.rest, row_of(edition, roster))
+    }
+
+    if input.is_at_end() { return (text + run, none) }
     if input.eat("\{\{") {
+      text.add(run)
       text.push('{')
+      starts_line = false
       continue
     }
 
-    indent = indent_at_end(input.text_since(0))
+    spec from_tag = input.rest.bytes
+    indent = indent_start(run)
+    is_first_on_line = if indent == 0 { starts_line } else { run[indent - 1] == '\n' }
     tag = read_tag(edit input, roster)
-    if indent is some(size) and eat_rest_of_blank_line(edit input) {
-      text.truncate(text.size - size)
+    starts_line = is_first_on_line and eat_rest_of_blank_line(edit input)
+    kept = if starts_line { run[..indent] } else { run }
+    prove every edition in roster.editions {
+      pieces_of(before, was_at_start, row_of(edition, roster))
+        == plain(kept)
+          + tag_pieces(tag.kind, edition)
+          + pieces_of(input.rest, starts_line, row_of(edition, roster))
+    } by {
+      run_before_tag(run, indent, was_at_start, from_tag, row_of(edition, roster))
     }
 
+    text.add(kept)
     if tag.kind is not :empty { return (text, tag) }
   }
 }
 
-// Returns the size of the last line of `text`, if it has nothing but padding.
-fn indent_at_end(text: Str) -> Size? {
+// Returns where the padding at the end of `text` begins.
+fn indent_start(text: Str) -> Size {
+  claim result <= text.size and every at in result..text.size { is_padding(text[at]) }
+  claim result == 0 or not is_padding(text[result - 1])
+
   var start = text.size
   while start > 0 and line_padding.has(text[start - 1]) { start -= 1 }
-  if start == 0 or text[start - 1] == '\n' { text.size - start } else { none }
+  start
 }
 
 fn eat_rest_of_blank_line(edit input: scan.Scanner) -> Bool {
+  claim result == (after_line_end(old input.rest) is not none)
+  claim input.rest.bytes == (after_line_end(old input.rest) else (old input.rest).bytes)
+
   var ahead = copy input
   ahead.skip_while(line_padding)
   if not (ahead.is_at_end() or ahead.eat("\n")) { return false }
@@ -110,6 +167,14 @@ fn eat_rest_of_blank_line(edit input: scan.Scanner) -> Bool {
 }
 
 fn read_tag(edit input: scan.Scanner, roster: Roster) -> Tag {
+  proved require begins_with_tag(input.rest)
+  claim if succeeds {
+    every edition in roster.editions {
+      expected = tag_at((old input.rest).bytes[1..], row_of(edition, roster))
+      tag_pieces(result.kind, edition) == expected.pieces and input.rest.bytes == expected.rest
+    }
+  }
+
   offset = input.offset()
   _ = input.eat("\{")
   if input.eat("}") { return Tag { kind: :empty, offset } }
