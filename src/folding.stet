@@ -1,6 +1,8 @@
 // Makes a source from the editions' copies, or from an earlier source.
 import bitset { BitSet }
 import ./arrange { arrange }
+import ./condition { row_of }
+import ./grammar { meaning_of }
 import ./nest { nest }
 import ./passage { Passage }
 import ./reader
@@ -71,6 +73,13 @@ fn is_faithful(written: Str, roster: Roster, copies: [Text]) -> Bool {
       and every row, edition in roster.editions {
         text_for(source.body, edition) == copies[row].bytes
       }
+  }
+
+  // This one doesn't go through the reader, or through what a test means to the code.
+  claim if result {
+    every row, edition in roster.editions {
+      meaning_of(written, row_of(edition, roster)) == copies[row].bytes
+    }
   }
 
   source = reader.parse(written) catch _ { return false }

@@ -204,3 +204,43 @@ pub spec fn pieces_of(text: [u8], starts_line: Bool, row: Row) -> [Piece] {
     [Piece.byte(first)] + pieces_of(text[1..], first == '\n', row)
   }
 }
+
+// ## Choices
+
+// An edition is keeping text, or seeking a branch that fits it, or has had its branch and is
+// skipping the others. The number counts the inner choices that are open in the skipped text.
+pub spec type Mode = keeping | seeking(Int) | skipping(Int)
+
+pub spec fn mode_after(piece: Piece, mode: Mode) -> Mode {
+  match (mode, piece) {
+    (:keeping, :opening) => :seeking(0)
+    (:seeking(0), :branch(true)) => :keeping
+    (:keeping, :branch(_)) => :skipping(0)
+    (:seeking(0) | :skipping(0), :closing) => :keeping
+    (:seeking(inner), :opening) => :seeking(inner + 1)
+    (:seeking(inner), :closing) => :seeking(inner - 1)
+    (:skipping(inner), :opening) => :skipping(inner + 1)
+    (:skipping(inner), :closing) => :skipping(inner - 1)
+    else => mode
+  }
+}
+
+pub spec fn kept_bytes(pieces: [Piece], mode: Mode) -> [u8] {
+  first = pieces.first() else return []
+  later = kept_bytes(pieces[1..], mode_after(first, mode))
+  if mode is :keeping and first is :byte(byte) { [byte] + later } else { later }
+}
+
+// ## A whole source
+
+// All that follows the first line of `---`.
+pub spec fn body_of(source: [u8]) -> [u8] {
+  line_end = source.find_where(byte => byte == '\n') else return []
+  rest = source[line_end + 1..]
+  if source[..line_end].trim() == "---" { rest } else { body_of(rest) }
+}
+
+// The text that a source's bytes give the edition in this row.
+pub spec fn meaning_of(source: [u8], row: Row) -> [u8] {
+  kept_bytes(pieces_of(body_of(source), true, row), :keeping)
+}

@@ -4,11 +4,11 @@ part proofs/reader
 import scan
 import ./condition { Condition, eat_keyword, eat_symbol, row_of }
 import ./grammar {
-  Piece, Row, after_line_end, after_padding, begins_with_tag, is_padding, lone_tag_at, pieces_of,
-  tag_at,
+  Mode, Piece, Row, body_of, kept_bytes, meaning_of, mode_after, after_line_end, after_padding,
+  begins_with_tag, is_padding, lone_tag_at, pieces_of, tag_at,
 }
 import ./roster { Edition, Mistake, Roster }
-import ./source { Branch, Node, Source }
+import ./source { Branch, Node, Source, text_for }
 
 // A line that has one tag, and otherwise only these, adds nothing to the text.
 pub const line_padding = ascii_set(" \t\r")
@@ -19,6 +19,21 @@ type TagKind = opening(Condition) | alternative(Condition?) | closing | empty
 data Tag { kind: TagKind, offset: Size }
 
 pub fn parse(text: Str) -> Source {
+  // Each edition's text is what the source's bytes mean for it.
+  claim if succeeds {
+    every edition in result.roster.editions {
+      text_for(result.body, edition) == meaning_of(text, row_of(edition, result.roster))
+    }
+  }
+
+  // The nodes have just the source's tags and text, even where no edition reaches them.
+  claim if succeeds {
+    every edition in result.roster.editions {
+      pieces_for(result.body, edition)
+        == pieces_of(body_of(text), true, row_of(edition, result.roster))
+    }
+  }
+
   var input = scan.new(text), starts_line = true
   roster = roster.parse(read_table(edit input))
   (body, stray) = read_body(edit input, edit starts_line, roster) catch e {
@@ -32,15 +47,38 @@ pub fn parse(text: Str) -> Source {
     fail mistake_at(text, tag.offset, "this tag has no \{if} before it")
   }
 
+  prove every edition in roster.editions {
+    text_for(body, edition) == kept_bytes(pieces_for(body, edition), :keeping)
+  } by {
+    keeps_nodes(body, edition, [], :keeping)
+  }
+
   Source { roster, body }
 }
+
+spec fn pieces_for(nodes: [Node], edition: Edition) -> [Piece] {
+  nodes.flat_map(node => match node {
+    :text(text) => plain(text)
+    :choice(branches) => [Piece.opening]
+      + branches.flat_map(
+        branch => [Piece.branch(branch.accepts(edition))] + pieces_for(branch.body, edition)
+      )
+      + [Piece.closing]
+  })
+}
+
+spec fn plain(text: [u8]) -> [Piece] { text.map(byte => Piece.byte(byte)) }
 
 fn mistake_at(text: Str, offset: Size, message: Str) -> Mistake {
   Mistake { line: scan.position(text, offset).line, message }
 }
 
 fn read_table(edit input: scan.Scanner) -> Text {
+  claim if succeeds { input.rest.bytes == body_of(old input.rest) }
+
   while not input.is_at_end() {
+    invariant body_of(input.rest) == body_of(old input.rest)
+
     rows = input.text_since(0)
     line = input.eat_until('\n')
     _ = input.eat("\n")
@@ -57,9 +95,22 @@ fn read_body(
   roster: Roster,
 ) -> (List<Node>, Tag?) {
   max_depth 4096
+  claim if succeeds and result.1 is some(tag) { tag.kind is :alternative(_) | :closing }
+  claim if succeeds {
+    every edition in roster.editions {
+      pieces_of(old input.rest, old starts_line, row_of(edition, roster))
+        == pieces_for(result.0, edition)
+          + pieces_from(result.1, input.rest, starts_line, edition, roster)
+    }
+  }
 
   var nodes = List<Node>()
   loop {
+    invariant every edition in roster.editions {
+      pieces_of(old input.rest, old starts_line, row_of(edition, roster))
+        == pieces_for(nodes, edition) + pieces_of(input.rest, starts_line, row_of(edition, roster))
+    }
+
     (text, next) = read_text_and_tag(edit input, edit starts_line, roster)
     if not text.is_empty() { nodes.push(:text(text)) }
     tag = next else return (nodes, none)
@@ -67,6 +118,15 @@ fn read_body(
 
     var branches = List<Branch>(), condition: Condition? = first
     loop {
+      invariant every edition in roster.editions {
+        pieces_of(old input.rest, old starts_line, row_of(edition, roster))
+          == pieces_for(nodes, edition)
+            + [Piece.opening]
+            + branch_pieces(branches, edition)
+            + tag_pieces(:alternative(condition), edition)
+            + pieces_of(input.rest, starts_line, row_of(edition, roster))
+      }
+
       (body, ending) = read_body(edit input, edit starts_line, roster)
       end = ending else fail input.error_at(tag.offset, "this \{if} has no \{end}")
       branches.push(Branch { condition, body })

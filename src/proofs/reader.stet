@@ -1,8 +1,6 @@
 // Terms and lemmas for the proof that the reader agrees with grammar.stet.
 part of reader
 
-spec fn plain(text: [u8]) -> [Piece] { text.map(byte => Piece.byte(byte)) }
-
 spec fn tag_pieces(kind: TagKind, edition: Edition) -> [Piece] {
   match kind {
     :opening(condition) => [:opening, :branch(condition.holds(edition))]
@@ -104,4 +102,84 @@ proof fn run_before_tag(run: [u8], indent: Int, starts_line: Bool, rest: [u8], r
   run_is_kept(run[..indent], starts_line, run[indent..] + rest, row)
   padding_is_skipped(run[indent..], rest)
   padding_is_kept(run[indent..], rest, row)
+}
+
+// ## Choices
+
+spec fn branch_pieces(branches: [Branch], edition: Edition) -> [Piece] {
+  branches.flat_map(
+    branch => [Piece.branch(branch.accepts(edition))] + pieces_for(branch.body, edition)
+  )
+}
+
+spec fn is_possible(mode: Mode) -> Bool {
+  match mode {
+    :keeping => true
+    :seeking(inner) | :skipping(inner) => inner >= 0
+  }
+}
+
+proof fn keeps_plain(text: [u8], later: [Piece], mode: Mode) {
+  claim kept_bytes(plain(text) + later, mode)
+    == (if mode is :keeping { text } else { [] }) + kept_bytes(later, mode)
+
+  if not text.is_empty() {
+    prove (plain(text) + later)[1..] == plain(text[1..]) + later
+    keeps_plain(text[1..], later, mode)
+  }
+}
+
+proof fn keeps_first(piece: Piece, later: [Piece], mode: Mode) {
+  require piece is not :byte(_)
+  claim kept_bytes([piece] + later, mode) == kept_bytes(later, mode_after(piece, mode))
+}
+
+// Skipping over the pieces gives the text that the tree does.
+proof fn keeps_nodes(nodes: [Node], edition: Edition, later: [Piece], mode: Mode) {
+  require is_possible(mode)
+  claim kept_bytes(pieces_for(nodes, edition) + later, mode)
+    == (if mode is :keeping { text_for(nodes, edition) } else { [] }) + kept_bytes(later, mode)
+
+  if nodes.first() is some(node) {
+    spec others = pieces_for(nodes[1..], edition) + later
+    keeps_nodes(nodes[1..], edition, later, mode)
+    prove nodes == [node] + nodes[1..]
+    prove pieces_for(nodes, edition)
+      == pieces_for([node], edition) + pieces_for(nodes[1..], edition)
+    prove text_for(nodes, edition) == text_for([node], edition) + text_for(nodes[1..], edition)
+    match node {
+      :text(text) => keeps_plain(text, others, mode)
+      :choice(branches) => {
+        spec inside = branch_pieces(branches, edition) + [Piece.closing] + others
+        prove pieces_for(nodes, edition) + later == [Piece.opening] + inside
+        keeps_first(:opening, inside, mode)
+        keeps_branches(branches, edition, others, mode_after(:opening, mode))
+      }
+    }
+  }
+}
+
+proof fn keeps_branches(branches: [Branch], edition: Edition, later: [Piece], mode: Mode) {
+  require is_possible(mode)
+
+  spec chosen = branches.find_where(branch => branch.accepts(edition))
+  claim kept_bytes(branch_pieces(branches, edition) + [Piece.closing] + later, mode)
+    == (if mode is :seeking(0) and chosen is some(at) {
+      text_for(branches[at].body, edition)
+    } else {
+      []
+    }) + kept_bytes(later, mode_after(:closing, mode))
+
+  if branches.first() is some(branch) {
+    spec tag = Piece.branch(branch.accepts(edition))
+    spec others = branch_pieces(branches[1..], edition) + [Piece.closing] + later
+    prove branches == [branch] + branches[1..]
+    prove branch_pieces(branches, edition) + [Piece.closing] + later
+      == [tag] + (pieces_for(branch.body, edition) + others)
+    keeps_first(tag, pieces_for(branch.body, edition) + others, mode)
+    keeps_nodes(branch.body, edition, others, mode_after(tag, mode))
+    keeps_branches(branches[1..], edition, later, mode_after(tag, mode))
+  } else {
+    keeps_first(:closing, later, mode)
+  }
 }
