@@ -5,8 +5,9 @@ import io
 import system
 import ./condition
 import ./folding
+import ./grammar { condition_at }
 import ./reader
-import ./roster { Mistake, Roster }
+import ./roster { Edition, Mistake, Roster }
 import ./source { Source }
 
 // Folds the editions of a text into one conditional source, and expands it again.
@@ -130,29 +131,74 @@ fn rewrite(source_file: Path, out: Path?, change: fn(Source) -> Text fails Refus
 }
 
 fn retire(source: Source, names: [Text], matching: Text?) -> Text {
+  rows = rows_to_retire(names, matching, source.roster)
+  folding.retire(source, rows) else fail Refusal { message: "that would retire every edition" }
+}
+
+fn rows_to_retire(names: [Text], matching: Text?, editions: Roster) -> BitSet {
+  // These are the editions that are named or meet the condition, and no others.
+  claim if succeeds {
+    every row, edition in editions.editions {
+      result.has(row)
+        == ((any name in names { is_called(edition, name, editions) })
+          or (matching is some(text)
+            and condition_at(text, condition.row_of(edition, editions)).holds))
+    }
+  }
+
   var rows = BitSet.new()
-  for name in names { rows.add_all(rows_called(name, source.roster)) }
-  if matching is some(text) { rows.add_all(rows_matching(text, source.roster)) }
+  for at, name in names {
+    invariant every row, edition in editions.editions {
+      rows.has(row) == any earlier in names[..at] { is_called(edition, earlier, editions) }
+    }
+
+    rows.add_all(rows_called(name, editions))
+  }
+
+  if matching is some(text) { rows.add_all(rows_matching(text, editions)) }
   if rows.is_empty() {
     fail Refusal { message: "name an edition or a title, or use --where" }
   }
 
-  folding.retire(source, rows) else fail Refusal { message: "that would retire every edition" }
+  rows
+}
+
+// The name is the edition's own, or its title's.
+spec fn is_called(edition: Edition, name: Str, editions: Roster) -> Bool {
+  edition.values.get(0) is some(own) and own == name
+    or editions.title_column() is some(column)
+      and edition.values.get(column) is some(title)
+      and title == name
 }
 
 fn rows_called(name: Str, editions: Roster) -> BitSet {
-  named = editions.rows_with(roster.name_column, name)
+  claim if succeeds {
+    every row, edition in editions.editions {
+      result.has(row) == is_called(edition, name, editions)
+    }
+  }
+
+  var named = editions.rows_with(roster.name_column, name)
   titled = editions.title_column().map(column => editions.rows_with(column, name)) else BitSet.new()
   if named.is_empty() and titled.is_empty() {
     fail Refusal { message: "no edition or title is called '{name}'" }
   }
 
-  if named.is_empty() { return titled }
-  if titled.is_empty() or titled == named { return named }
-  fail Refusal { message: "'{name}' is both an edition and a title, so say which with --where" }
+  if not named.is_empty() and not titled.is_empty() and titled != named {
+    fail Refusal { message: "'{name}' is both an edition and a title, so say which with --where" }
+  }
+
+  named.add_all(titled)
+  named
 }
 
 fn rows_matching(text: Str, editions: Roster) -> BitSet {
+  claim if succeeds {
+    every row, edition in editions.editions {
+      result.has(row) == condition_at(text, condition.row_of(edition, editions)).holds
+    }
+  }
+
   wanted = condition.parse(text, editions) catch e {
     fail Refusal { message: "--where: {e.message}" }
   }

@@ -162,6 +162,16 @@ test "a name that's both an edition and a title has to mean one thing" with scen
   })
 }
 
+test "retire finds a title under a heading in any case, and works without one" with scenarios {
+  with_tool(() => {
+    write_file("titled.src", "edition,x,Title\na,t,u\nb,u,t\n---\nHi")
+    expect run_command("retire titled.src t").stdout == "edition,x,Title\na,t,u\n---\nHi"
+    write_file("plain.src", "edition,x\na,b\nb,t\n---\nHi")
+    expect run_command("retire plain.src b").stdout == "edition,x\na,b\n---\nHi"
+    expect run_command("retire plain.src t") == refused("no edition or title is called 't'")
+  })
+}
+
 const listed_source = source_text.replace("country = us", "edition = garden-us")
 
 test "simplify rewrites a list as a test on a trait" with scenarios {

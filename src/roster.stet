@@ -129,6 +129,10 @@ pub fn Roster.all_rows(self) -> BitSet {
 
 // Returns the rows of the editions that have this value in this column.
 pub fn Roster.rows_with(self, column: Size, value: Str) -> BitSet {
+  claim every row, edition in @editions {
+    result.has(row) == (edition.values.get(column) is some(cell) and cell == value)
+  }
+
   @rows_where(edition => edition.values[column] == value)
 }
 
