@@ -6,7 +6,11 @@ import ./roster { Roster }
 import ./search
 import ./source { Branch, Node, text_for }
 
-pub fn nest(passages: [Passage], roster: Roster) -> List<Node> {
+// The reader refuses choices that are nested much deeper than this.
+const max_levels = 4000
+
+// Choices are nested at most `levels` deep. At that depth, they follow each other instead.
+pub fn nest(passages: [Passage], roster: Roster, levels: Int = max_levels) -> List<Node> {
   require passages.all(passage => passage.fits(roster.editions.size))
 
   // Every edition gets just the passages that are marked as its own, in order.
@@ -14,11 +18,11 @@ pub fn nest(passages: [Passage], roster: Roster) -> List<Node> {
     text_for(result, edition) == text_in(passages, row)
   }
 
-  nodes_for(passages, roster.all_rows(), roster)
+  nodes_for(passages, roster.all_rows(), roster, levels)
 }
 
 // `readers` are the editions that reach these nodes.
-fn nodes_for(passages: [Passage], readers: BitSet, roster: Roster) -> List<Node> {
+fn nodes_for(passages: [Passage], readers: BitSet, roster: Roster, levels: Int) -> List<Node> {
   claim every row, edition in roster.editions {
     if readers.has(row) { text_for(result, edition) == text_in(passages, row) }
   }
@@ -33,8 +37,10 @@ fn nodes_for(passages: [Passage], readers: BitSet, roster: Roster) -> List<Node>
       nodes.push(:text(passages[at].text))
       at += 1
     } else {
-      (size, groups) = plan_choice(passages[at..], readers)
-      nodes.push(:choice(branches_for(passages[at..at + size], groups, readers, roster)))
+      (size, groups) = plan_choice(passages[at..], readers, levels > 1)
+      nodes.push(
+        :choice(branches_for(passages[at..at + size], groups, readers, roster, levels - 1))
+      )
       at += size
     }
   }
@@ -55,6 +61,7 @@ fn branches_for(
   groups: [BitSet],
   readers: BitSet,
   roster: Roster,
+  inner_levels: Int,
 ) -> List<Branch> {
   proved require covers(groups, passages)
   claim every row, edition in roster.editions {
@@ -80,7 +87,7 @@ fn branches_for(
     }
 
     others.remove_all(group)
-    body = nodes_for(passages_for(group, passages), group, roster)
+    body = nodes_for(passages_for(group, passages), group, roster, inner_levels)
     branches.push(Branch { condition: condition_for(group, others, roster), body })
   }
 
@@ -109,14 +116,15 @@ fn condition_for(wanted: BitSet, unwanted: BitSet, roster: Roster) -> Condition?
 }
 
 // Returns how many of the passages go into the next choice, and the editions of each of its
-// branches. A choice starts with one layer of alternatives. It takes in each further layer that
-// fits inside its branches, or has a passage that they all fit inside.
-fn plan_choice(passages: [Passage], readers: BitSet) -> (Size, List<BitSet>) {
+// branches. A choice starts with one layer of alternatives. If it may have choices inside it, it
+// takes in each further layer that fits inside its branches, or has a passage that they all fit
+// inside.
+fn plan_choice(passages: [Passage], readers: BitSet, may_nest: Bool) -> (Size, List<BitSet>) {
   claim result.0 <= passages.size and covers(result.1, passages[..result.0])
 
   var groups = first_layer(passages, readers)
   var size = groups.size
-  loop {
+  while may_nest {
     layer = first_layer(passages[size..], readers)
     if layer.is_empty() { break }
     if not layer.all(inner => groups.any(group => group.has_all(inner))) {

@@ -1,12 +1,13 @@
 import ./helpers { passages_of }
+import ./reader
 import ./source { Source }
 import ./writer
 
 const header = "edition,country,format\na,uk,print\nb,uk,web\nc,us,print\nd,us,web\ne,ie,web\n"
 
-fn nested(passages: Str) -> Text {
+fn nested(passages: Str, levels: Int = max_levels) -> Text {
   editions = roster.parse(header)
-  source = Source { roster: editions, body: nest(passages_of(passages), editions) }
+  source = Source { roster: editions, body: nest(passages_of(passages), editions, levels) }
   writer.write(source).trim_prefix(header + "---\n")
 }
 
@@ -26,6 +27,23 @@ test "choices on different traits follow each other" {
     == `{if country = uk}A{else}B{end}{if format = print}C{else}D{end}`
 }
 
+test "choices that would be nested too deeply follow each other" {
+  expect nested("A0123 B01 C0", 3)
+    == `{if country != ie}A{if country = uk}B{if format = print}C{end}{end}{end}`
+  expect nested("A0123 B01 C0", 2)
+    == `{if country != ie}A{if country = uk}B{end}{if country = uk and format = print}C{end}{end}`
+}
+
+fn depth_of(nodes: [Node]) -> Int {
+  var deepest = 0
+  for node in nodes {
+    :choice(branches) = node else continue
+    for branch in branches { deepest = max(deepest, 1 + depth_of(branch.body)) }
+  }
+
+  deepest
+}
+
 test "every edition gets just its own passages" (holders: List<[Bool; 5]>) {
   editions = roster.parse(header)
   var passages = List<Passage>()
@@ -38,9 +56,17 @@ test "every edition gets just its own passages" (holders: List<[Bool; 5]>) {
     if not rows.is_empty() { passages.push(Passage { text: "{at};", editions: rows }) }
   }
 
-  source = Source { roster: editions, body: nest(passages, editions) }
-  for row, edition in editions.editions {
-    expect source.expand(edition)
-      == passages.filter(it => it.editions.has(row)).map(it => it.text).join("")
+  for levels in [1, 2, max_levels] {
+    source = Source { roster: editions, body: nest(passages, editions, levels) }
+    expect depth_of(source.body) <= levels and source.uses_every_branch()
+    for row, edition in editions.editions {
+      expect source.expand(edition)
+        == passages.filter(it => it.editions.has(row)).map(it => it.text).join("")
+    }
   }
+}
+
+test "the deepest nesting that's written can be read" {
+  body = `{if country = uk}`.repeat(max_levels) + `{end}`.repeat(max_levels)
+  expect reader.parse(header + "---\n" + body) succeeds
 }

@@ -1,0 +1,20 @@
+#!/bin/sh
+# Folds 4,200 editions, each with one more line than the last, which would nest too deeply to be
+# read. It needs about 6 GB of memory, so the gate doesn't run it. Run it in an empty folder, with
+# the built program's path in PROGRAM.
+set -eu
+mkdir copies
+
+awk 'BEGIN {
+  print "edition" > "editions.csv"
+  for (e = 1; e <= 4200; e++) {
+    print "e" e > "editions.csv"
+    file = "copies/e" e ".txt"
+    for (s = 1; s <= e; s++) print "S" s > file
+    close(file)
+  }
+}'
+
+"$PROGRAM" fold editions.csv copies -o page.src
+"$PROGRAM" publish page.src --into pages
+diff -r pages copies
