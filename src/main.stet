@@ -9,6 +9,7 @@ import ./grammar { condition_at }
 import ./reader
 import ./roster { Edition, Mistake, Roster }
 import ./source { Source }
+import ./writer
 
 // Folds the editions of a text into one conditional source, and expands it again.
 type Command =
@@ -50,6 +51,12 @@ Publish is cli.Cli { into as "--into FOLDER" }
 // Something is wrong with what the command was given.
 data Refusal { message: Text }
 
+// Files are only written by calls that replace them whole.
+claim never uses files except [files.read, io.save, io.save_or_print, io.update, io.make_folders]
+
+// A source's text is only made where it's checked.
+claim never uses writer.write except [folding.compose]
+
 fn run(command: Command) {
   match command {
     :fold(table_file, folder, options) =>
@@ -71,11 +78,22 @@ fn run(command: Command) {
 }
 
 fn fold(table_file: Path, folder: Path, extension: Str, out: Path?) {
+  // Only `out` is written, and it's neither the table nor a copy.
+  claim never uses files except [io.is_same_file, io.read_text, io.save_or_print]
+  claim before io.read_text(input, _) { differs_from(input, out) }
+  claim before io.save_or_print(target, _) { target == out }
+
   (editions, copies) = read_editions(table_file, folder, extension, out)
   io.save_or_print(out, add => add(folding.fold(editions, copies)))
 }
 
 fn add_editions(source_file: Path, table_file: Path, folder: Path, extension: Str, out: Path?) {
+  // Only `out` is written, and it's neither the table nor a copy. It may be the source.
+  claim never uses files except [files.read, io.save_or_print, io.update]
+  claim before io.read_text(input, _) { differs_from(input, out) }
+  claim before io.save_or_print(target, _) { target == out }
+  claim before io.update(target, _, _, _) { out == target }
+
   (newcomers, copies) = read_editions(table_file, folder, extension, out)
   rewrite(source_file, out, source => {
     folding.add(source, newcomers, copies) catch clash {
@@ -91,27 +109,35 @@ fn read_editions(
   extension: Str,
   out: Path?,
 ) -> (Roster, List<Text>) {
-  text = io.read_text(table_file)
+  text = read_input(table_file, out)
   editions = roster.parse(text) catch mistake { fail refusal_for(table_file, mistake) }
-  files = copy_files(editions, folder, extension)
-  protect_inputs([table_file], out)
-  protect_inputs(files, out)
-  (editions, files.map(file => io.read_text(file)))
+  (editions, copy_files(editions, folder, extension).map(file => read_input(file, out)))
+}
+
+fn read_input(file: Path, out: Path?) -> Text {
+  protect_input(file, out)
+  io.read_text(file)
 }
 
 fn expand(source_file: Path, name: Str, out: Path?) {
+  claim never uses files except [files.read, io.save_or_print]
+  claim before io.save_or_print(target, _) { differs_from(source_file, target) }
+
   source = parse_source(source_file, io.read(source_file))
   edition = source.roster.editions.first_where(edition => edition.name() == name)
     else fail Refusal { message: "no edition is called '{name}'" }
 
-  protect_inputs([source_file], out)
+  protect_input(source_file, out)
   io.save_or_print(out, add => add(source.expand(edition)))
 }
 
 fn publish(source_file: Path, folder: Path, extension: Str) {
+  claim never uses files except [files.read, io.make_folders, io.save]
+  claim before io.save(target, _, _) { differs_from(source_file, target) }
+
   source = parse_source(source_file, io.read(source_file))
   files = copy_files(source.roster, folder, extension)
-  for file in files { protect_inputs([source_file], file) }
+  for file in files { protect_input(source_file, file) }
 
   io.make_folders(folder)
   for row, edition in source.roster.editions { io.save(files[row], source.expand(edition)) }
@@ -217,9 +243,14 @@ fn copy_files(roster: Roster, folder: Path, extension: Str) -> List<Path> {
   files
 }
 
-fn protect_inputs(inputs: [Path], out: Path?) {
+// The disk has said that the output, if there is one, is another file than this input.
+spec fn differs_from(input: Path, out: Path?) -> Bool {
+  if out is some(file) { io.is_same_file(input, file) returned false } else { true }
+}
+
+fn protect_input(input: Path, out: Path?) {
   file = out else return
-  if inputs.any(input => io.is_same_file(input, file)) {
+  if io.is_same_file(input, file) {
     fail Refusal { message: "{file}: the output would overwrite an input" }
   }
 }

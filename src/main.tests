@@ -2,8 +2,8 @@
 import sim
 import tasks
 import server/scenarios {
-  CommandResult, check_all_or_nothing, check_concurrent, read_file, run_command, start_command,
-  write_file,
+  CommandResult, check_all_or_nothing, check_concurrent, read_file, read_file_bytes, run_command,
+  start_command, write_file,
 }
 
 const table_text = """
@@ -202,6 +202,27 @@ test "add refuses a name that's taken, and other columns" with scenarios {
     expect run_command("add page.src other.csv copies -o page.src")
       == refused("other.csv: the table needs the source's columns: edition, title, country")
     expect read_file("page.src") == source_text
+  })
+}
+
+test "add never writes over its table or a copy, however the output is spelled" with scenarios {
+  input = each("new.csv", "copies/garden-ie.txt")
+  out = each("", "./", "copies/../") + input
+  with_tool(() => {
+    before = read_file(input)
+    expect run_command("add page.src new.csv copies -o {out}")
+      == refused("{out}: the output would overwrite an input")
+    expect read_file(input) == before
+  })
+}
+
+test "a source that isn't UTF-8 is refused, and left as it is" with scenarios {
+  with_tool(() => {
+    latin = concat([source_text, [0xa3]])
+    write_file("page.src", latin)
+    expect run_command("simplify page.src -o page.src")
+      == unreadable(`"page.src": it isn't UTF-8 text`)
+    expect read_file_bytes("page.src") == latin
   })
 }
 
