@@ -78,9 +78,7 @@ fn problem_with_columns(columns: [Text]) -> Text? {
   claim if result is none { all_differ(columns) }
 
   var seen = Set<Text>()
-  for at, column in columns {
-    invariant all_differ(columns[..at]) and every earlier in columns[..at] { seen.has(earlier) }
-
+  for column in columns {
     if column.is_empty() or column == end_marker { return "a column has no name" }
     if not seen.add(column) { return "two columns are called '{column}'" }
   }

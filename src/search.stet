@@ -22,6 +22,7 @@ pub fn condition_for(wanted: Group, unwanted: Group, roster: Roster) -> Conditio
   // The part that's the best value is then kept for the next round.
   var terms = List<Term>(), remaining = copy wanted
   for _ in 1..max_terms {
+    // The best so far is always exact, while the kept terms may still miss some wanted editions.
     invariant accepts_all(best, wanted) and accepts_none(best, unwanted)
     invariant accepts_none(terms, unwanted)
 

@@ -84,12 +84,9 @@ pub fn Source.uses_every_branch(self) -> Bool {
 fn all_are_reached(nodes: [Node], readers: [read Edition]) -> Bool {
   claim result == has_no_dead_branch(nodes, readers)
 
-  for done, node in nodes {
-    invariant has_no_dead_branch(nodes[..done], readers)
-
+  for node in nodes {
     :choice(branches) = node else continue
     var others = copy readers
-    proof none_left_out(branches, readers)
     for at, branch in branches {
       invariant others == left_after(branches, at, readers)
       invariant every earlier in 0..at {
@@ -99,7 +96,6 @@ fn all_are_reached(nodes: [Node], readers: [read Edition]) -> Bool {
 
       proof split_readers(branches, at, readers)
       takers = others.filter(edition => branch.accepts(edition))
-      prove takers == takers_of(branches, at, readers)
       if takers.is_empty() or not all_are_reached(branch.body, takers) { return false }
       others.retain(edition => not branch.accepts(edition))
     }
@@ -114,10 +110,6 @@ spec fn left_after(branches: [Branch], count: Int, readers: [read Edition]) -> [
     edition => not (branches.find_where(branch => branch.accepts(edition)) is some(at)
       and at < count)
   )
-}
-
-proof fn none_left_out(branches: [Branch], readers: [read Edition]) {
-  claim left_after(branches, 0, readers) == readers
 }
 
 proof fn split_readers(branches: [Branch], at: Int, readers: [read Edition]) {

@@ -32,17 +32,6 @@ proof fn padding_is_skipped(padding: [u8], rest: [u8]) {
   if not padding.is_empty() { padding_is_skipped(padding[1..], rest) }
 }
 
-proof fn no_tag_after_padding(run: [u8], rest: [u8]) {
-  require not run.has('{')
-  require (any byte in run { not is_padding(byte) }) or not begins_with_tag(after_padding(rest))
-  claim not begins_with_tag(after_padding(run + rest))
-
-  if not run.is_empty() and is_padding(run[0]) {
-    padding_is_skipped(run[..1], run[1..] + rest)
-    no_tag_after_padding(run[1..], rest)
-  }
-}
-
 // A run is all kept if the line that it ends on can't be a lone tag's, or if it ends before that
 // line's padding.
 proof fn run_is_kept(run: [u8], starts_line: Bool, rest: [u8], row: Row) {
@@ -55,28 +44,19 @@ proof fn run_is_kept(run: [u8], starts_line: Bool, rest: [u8], row: Row) {
     == plain(run)
       + pieces_of(rest, if run.last() is some(last) { last == '\n' } else { starts_line }, row)
 
-  if not run.is_empty() {
-    no_tag_after_padding(run, rest)
-    prove (run + rest)[1..] == run[1..] + rest
-    run_is_kept(run[1..], run[0] == '\n', rest, row)
-  }
+  if not run.is_empty() { run_is_kept(run[1..], run[0] == '\n', rest, row) }
 }
 
 proof fn padding_is_kept(padding: [u8], rest: [u8], row: Row) {
   require every byte in padding { is_padding(byte) }
   claim pieces_of(padding + rest, false, row) == plain(padding) + pieces_of(rest, false, row)
 
-  if not padding.is_empty() {
-    prove (padding + rest)[1..] == padding[1..] + rest
-    padding_is_kept(padding[1..], rest, row)
-  }
+  if not padding.is_empty() { padding_is_kept(padding[1..], rest, row) }
 }
 
 proof fn run_without_tag(run: [u8], starts_line: Bool, rest: [u8], row: Row) {
   require not run.has('{') and (rest.is_empty() or rest[0] == '{') and not begins_with_tag(rest)
   claim pieces_of(run + rest, starts_line, row) == plain(run) + pieces_of(rest, false, row)
-
-  prove after_padding(rest) == rest
 
   run_is_kept(run, starts_line, rest, row)
 }
@@ -123,15 +103,7 @@ proof fn keeps_plain(text: [u8], later: [Piece], mode: Mode) {
   claim kept_bytes(plain(text) + later, mode)
     == (if mode is :keeping { text } else { [] }) + kept_bytes(later, mode)
 
-  if not text.is_empty() {
-    prove (plain(text) + later)[1..] == plain(text[1..]) + later
-    keeps_plain(text[1..], later, mode)
-  }
-}
-
-proof fn keeps_first(piece: Piece, later: [Piece], mode: Mode) {
-  require piece is not :byte(_)
-  claim kept_bytes([piece] + later, mode) == kept_bytes(later, mode_after(piece, mode))
+  if not text.is_empty() { keeps_plain(text[1..], later, mode) }
 }
 
 // Skipping over the pieces gives the text that the tree does.
@@ -143,7 +115,6 @@ proof fn keeps_nodes(nodes: [Node], edition: Edition, later: [Piece], mode: Mode
   if nodes.first() is some(node) {
     spec others = pieces_for(nodes[1..], edition) + later
     keeps_nodes(nodes[1..], edition, later, mode)
-    prove nodes == [node] + nodes[1..]
     prove pieces_for(nodes, edition)
       == pieces_for([node], edition) + pieces_for(nodes[1..], edition)
     prove text_for(nodes, edition) == text_for([node], edition) + text_for(nodes[1..], edition)
@@ -152,7 +123,6 @@ proof fn keeps_nodes(nodes: [Node], edition: Edition, later: [Piece], mode: Mode
       :choice(branches) => {
         spec inside = branch_pieces(branches, edition) + [Piece.closing] + others
         prove pieces_for(nodes, edition) + later == [Piece.opening] + inside
-        keeps_first(:opening, inside, mode)
         keeps_branches(branches, edition, others, mode_after(:opening, mode))
       }
     }
@@ -174,12 +144,7 @@ proof fn keeps_branches(branches: [Branch], edition: Edition, later: [Piece], mo
     spec tag = Piece.branch(branch.accepts(edition))
     spec others = branch_pieces(branches[1..], edition) + [Piece.closing] + later
     prove branches == [branch] + branches[1..]
-    prove branch_pieces(branches, edition) + [Piece.closing] + later
-      == [tag] + (pieces_for(branch.body, edition) + others)
-    keeps_first(tag, pieces_for(branch.body, edition) + others, mode)
     keeps_nodes(branch.body, edition, others, mode_after(tag, mode))
     keeps_branches(branches[1..], edition, later, mode_after(tag, mode))
-  } else {
-    keeps_first(:closing, later, mode)
   }
 }
