@@ -37,6 +37,7 @@ None.
   reaches.
 - A condition that names a column or a value that isn't in the table is refused, as a likely typo.
   So is a source whose conditions are nested more than about 4,000 deep.
+- The commands nest choices at most 4,000 deep, and write any deeper ones side by side.
 - `retire` refuses an unknown name, a `--where` that fits nobody, retiring every edition, and a name
   that means different editions as a title and as an edition.
 - `add` needs a table with the source's columns, the same one first, and only new names.
@@ -47,3 +48,5 @@ None.
 - A file in the folder of copies is ignored if the table doesn't list it. A link there can't lead
   out of the folder.
 - `publish` replaces one file at a time, and doesn't remove a retired edition's file.
+- Commands that rewrite one source in place take turns. One that replaces it without reading it, as
+  `fold -o` does, doesn't wait for them: it stops with "it's busy" and exit code 2.

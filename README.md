@@ -74,22 +74,42 @@ The limits:
 ## What's proved, checked and tested
 
 **Proved,** for every run that finishes:
-- A condition that the program writes accepts all the editions that it was made for, and none of
+- If a source is accepted, expanding it gives each edition what its tests, tags and text mean, as
+  described under "The source". src/grammar.stet states that meaning for the file's bytes, apart
+  from the code that reads and writes them.
+- A condition that the program makes accepts all the editions that it was made for, and none of
   those that it had to tell them from.
 - Once passages are marked with their editions, the nested conditions give each edition just its own
   passages, in order.
-- Expanding gives the text of the first fitting branch of each choice, and nothing else.
-
-These are about a source in memory. What a single test means, and reading and writing the file, are
-only tested.
+- `retire` drops just the editions that you named, by their own name or their title, and those that
+  meet `--where`. The others keep their traits and their order.
+- `add` keeps the earlier rows, and puts each of a newcomer's traits under its own heading. It
+  refuses a valid table only if its headings differ, another one is first, or a name is taken.
+- A table has an edition, a value in every column of every row, and no heading or name twice.
+- Files are only written by the library's calls that replace a file whole. Before `fold` or `add`
+  writes, the disk has said that the output is neither the table nor a copy. Before `expand` or
+  `publish` does, it has said that the output isn't the source.
 
 **Checked on every call.** Before `fold`, `add`, `retire` or `simplify` writes a source, it reads it
-back, and checks that each edition expands to its text byte for byte, and that some edition reaches
-each branch. If not, it stops with a panic and writes nothing. It's proved that none of the four can
-skip this check. The part that looks for unreached branches is only tested.
+back, and checks that it has the right table, that each edition expands to its text byte for byte,
+and that some edition reaches each branch. If not, it stops with a panic and writes nothing. It's
+proved that none of the four can skip this check, and that a source which passes it does keep those
+three rules. For an earlier edition, the text that's checked is the one that it had before. That the
+check always passes is only tested.
 
-**Only tested:** the rules on what's written once, which are tried on drawn pages and sources
-through all four commands. It's also only tested that conditions are short and prefer traits, that
-`retire` picks the editions that you named, that no input is overwritten, and that a rewrite in
-place survives a crash or a second run beside it. Two scripts run the commands on 500 editions in a
-few seconds, one for a page with 400 sentences, and one for a page with repeated markup.
+**Only tested:**
+- Reading and writing the table's CSV, finding its `title` column, and refusing names that differ
+  only in case within one table. The proofs start from the table as it was read.
+- Which sources, conditions and names are refused, and that good ones are accepted.
+- That each command passes the right files and names to the proved code, and saves what it returns.
+  Drawn histories of all six commands are compared with a plain list of editions.
+- The rules on what's written once, which are tried on drawn pages and sources through all four
+  commands that write a source.
+- That conditions are short and prefer traits, and aren't nested too deeply to be read.
+- That a source is the old one or the new one after a crash, a power cut or a failing disk. Each of
+  the four commands is tried at each file operation, and so is each page that `publish` writes.
+- That two commands on one source act as if one ran after the other, or one stops as busy.
+- That a link can't lead an output onto an input, or out of the folder of copies.
+- Speed. Two scripts run the commands on 500 editions in a few seconds, one for a page with 400
+  sentences, and one for a page with repeated markup. slow/deep.sh folds 4,200 editions, and is run
+  by hand, since it needs about 6 GB of memory.

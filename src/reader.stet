@@ -4,8 +4,8 @@ part proofs/reader
 import scan
 import ./condition { Condition, eat_keyword, eat_symbol, row_of }
 import ./grammar {
-  Mode, Piece, Row, body_of, kept_bytes, meaning_of, mode_after, after_line_end, after_padding,
-  begins_with_tag, is_padding, lone_tag_at, pieces_of, tag_at,
+  Mode, Piece, Row, after_line_end, after_padding, begins_with_tag, body_of, is_padding, kept_bytes,
+  meaning_of, mode_after, pieces_of, tag_at,
 }
 import ./roster { Edition, Mistake, Roster }
 import ./source { Branch, Node, Source, text_for }
@@ -56,6 +56,7 @@ pub fn parse(text: Str) -> Source {
   Source { roster, body }
 }
 
+// The tags and text that these nodes stand for.
 spec fn pieces_for(nodes: [Node], edition: Edition) -> [Piece] {
   nodes.flat_map(node => match node {
     :text(text) => plain(text)
