@@ -240,6 +240,26 @@ test "two commands at once act as if one ran after the other" with scenarios {
   with_sources(() => check_concurrent(first.arguments, second.arguments))
 }
 
+test "expand doesn't write over a source that's being rewritten" with scenarios {
+  with_tool(() => {
+    check_concurrent("expand page.src garden-us -o page.src", "retire page.src yachts -o page.src")
+  })
+}
+
+test "of three changes at once, none is lost" with scenarios {
+  with_tool(() => {
+    write_file("many.src", "edition\na\nb\nc\nd\n---\nHi")
+    names: List<Text> = ["a", "b", "c"]
+    sim.set_max_delay(4s)
+    outcomes = simulate(
+      only: [],
+      () => tasks.map(names, name => run_command("retire many.src {name} -o many.src")),
+    )
+    expect outcomes.all(outcome => outcome == CommandResult {})
+    expect read_file("many.src") == "edition\nd\n---\nHi"
+  })
+}
+
 // A command that doesn't read the file that it replaces gives way to one that's rewriting it.
 test "a source that's replaced during another command is replaced before or after it"
     with scenarios {
