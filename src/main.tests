@@ -345,6 +345,22 @@ test "a fold beside a rewrite either stands, or says that the file is busy" with
   })
 }
 
+test "a source that was saved stays, though a third run is killed beside it" with scenarios {
+  with_tool(() => {
+    for name in ["old", "other", "new"] { write_file("{name}.src", "edition\na\nb\n---\n{name}") }
+    commands: List<Text> = ["simplify new.src", "simplify other.src", "retire old.src a"]
+    sim.set_max_delay(4s)
+    outcomes = simulate(
+      only: [:process_crash],
+      replay: "crash(Disk.publish, 1), order(22710102)",
+      () => tasks.map(commands, command => run_command("{command} -o old.src")),
+    )
+    if outcomes[0].exit_code == 0 {
+      expect read_file("old.src") is some(source) and not source.ends_with("old")
+    }
+  })
+}
+
 // ## A source's life, against a plain list of editions and their texts
 
 // The traits are spelled as they are in a table.
