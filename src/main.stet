@@ -51,8 +51,20 @@ Publish is cli.Cli { into as "--into FOLDER" }
 // Something is wrong with what the command was given.
 data Refusal { message: Text }
 
-// Files are only written by calls that replace them whole.
-claim never uses files except [files.read, io.save, io.save_or_print, io.update, io.make_folders]
+// A file is only written by `io.update`, which replaces it whole while other runs wait their turn.
+claim never uses files except [files.read, io.save_or_print, io.update, io.make_folders]
+claim before io.save_or_print(out, _) {
+  if out is some(file) { is_stream(file) }
+}
+
+// The disk has said that this isn't a plain file, or that it's a link that can't be replaced.
+spec fn is_stream(file: Path) -> Bool {
+  (any io.stat(path) returned found { path == file and found is some(it) and it.kind is not :file })
+    or (io.update(file, _, _, _) failed _
+      and any io.stat_no_follow(path) returned found {
+        path == file and found is some(it) and it.kind is :link
+      })
+}
 
 // A source's text is only made where it's checked.
 claim never uses writer.write except [folding.compose]

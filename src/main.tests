@@ -226,12 +226,16 @@ test "a source that isn't UTF-8 is refused, and left as it is" with scenarios {
   })
 }
 
+// Every way to use page.src. The last would write a page over it, so it has to be refused.
 table Concurrent | arguments: Str {
   retire_title   | "retire page.src yachts -o page.src"
-  retire_edition | "retire page.src garden-us -o page.src"
+  retire_edition | "retire page.src garden-us -o ./page.src"
   add            | "add page.src new.csv copies -o page.src"
   simplify       | "simplify page.src -o page.src"
+  fold           | "fold editions.csv copies -o page.src"
+  replace        | "simplify garden.src -o page.src"
   expand         | "expand page.src garden-us"
+  expand_over    | "expand page.src garden-us -o page.src"
 }
 
 test "two commands at once act as if one ran after the other" with scenarios {
@@ -260,15 +264,44 @@ test "of three changes at once, none is lost" with scenarios {
   })
 }
 
-// A command that doesn't read the file that it replaces gives way to one that's rewriting it.
-test "a source that's replaced during another command is replaced before or after it"
+// What each command answered, and the source that they left.
+data Ending { results: List<CommandResult>, source: Text? }
+
+fn ending_in_order(commands: [Concurrent], order: [Size]) -> Ending {
+  var results = List.filled(commands.size, CommandResult {})
+  for at in order { results[at] = run_command(commands[at].arguments) }
+  ending = Ending { results, source: read_file("page.src") }
+  write_file("page.src", listed_source)
+  ending
+}
+
+const orders_of_three: List<[Size; 3]> = [
+  [0, 1, 2],
+  [0, 2, 1],
+  [1, 0, 2],
+  [1, 2, 0],
+  [2, 0, 1],
+  [2, 1, 0],
+]
+
+test "three commands at once act as if they ran in some order" (commands: [Concurrent; 3])
     with scenarios {
-  replacement = each("fold new.csv copies -o page.src", "simplify garden.src -o page.src")
-  other = each(Concurrent.all).arguments
-  with_sources(() => if each(true, false) {
-    check_concurrent(replacement, other, busy: ["busy"])
-  } else {
-    check_concurrent(other, replacement, busy: ["busy"])
+  set_time_limit(120s)
+  with_sources(() => {
+    allowed = orders_of_three.map(order => ending_in_order(commands, order))
+    sim.set_max_delay(4s)
+    results = simulate(only: [], () => tasks.map(commands, it => run_command(it.arguments)))
+    expect allowed.has(Ending { results, source: read_file("page.src") })
+  })
+}
+
+test "publish doesn't write over a source that's being rewritten" with scenarios {
+  with_tool(() => {
+    write_file("garden-uk.txt", source_text)
+    check_concurrent(
+      "publish garden-uk.txt --into .",
+      "retire garden-uk.txt yachts -o garden-uk.txt",
+    )
   })
 }
 
@@ -322,26 +355,6 @@ test "whatever fails, each published page is the old one or the new one" with sc
     }
 
     expect read_file("page.src") == source_text
-  })
-}
-
-test "a fold beside a rewrite either stands, or says that the file is busy" with scenarios {
-  with_tool(() => {
-    folded = run_command("fold new.csv copies").stdout
-    sim.set_max_delay(4s)
-    (outcome, _) = simulate(
-      only: [],
-      () => tasks.all(
-        () => run_command("fold new.csv copies -o page.src"),
-        () => run_command("retire page.src yachts -o page.src"),
-      ),
-    )
-    if outcome.exit_code == 0 {
-      expect read_file("page.src") == folded
-    } else {
-      expect outcome == unreadable(`"page.src": it's busy`)
-      expect read_file("page.src") == garden_source
-    }
   })
 }
 
