@@ -48,5 +48,6 @@ None.
 - A file in the folder of copies is ignored if the table doesn't list it. A link there can't lead
   out of the folder.
 - `publish` replaces one file at a time, and doesn't remove a retired edition's file.
-- Commands that rewrite one source in place take turns. One that replaces it without reading it, as
-  `fold -o` does, doesn't wait for them: it stops with "it's busy" and exit code 2.
+- Commands that write the same file take turns, and each reads its inputs once its turn has come.
+  Only `publish` reads the source first, and then takes a turn for each page.
+- A file that already has the right contents is left alone, and keeps its date.

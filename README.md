@@ -86,9 +86,12 @@ The limits:
 - `add` keeps the earlier rows, and puts each of a newcomer's traits under its own heading. It
   refuses a valid table only if its headings differ, another one is first, or a name is taken.
 - A table has an edition, a value in every column of every row, and no heading or name twice.
-- Files are only written by the library's calls that replace a file whole. Before `fold` or `add`
-  writes, the disk has said that the output is neither the table nor a copy. Before `expand` or
-  `publish` does, it has said that the output isn't the source.
+- A file is only written by the library's call that replaces it whole while other runs wait. The
+  exceptions are an output that isn't a plain file, and a link that this call can't replace, such as
+  /dev/stdout.
+- Before `fold` or `add` reads the table or a copy, the disk has said that it isn't the output.
+  Before `expand` reads the source, or `publish` writes a page, it has said the same of the source.
+  That its answer is still right when the output is written is only tested.
 
 **Checked on every call.** Before `fold`, `add`, `retire` or `simplify` writes a source, it reads it
 back, and checks that it has the right table, that each edition expands to its text byte for byte,
@@ -108,7 +111,7 @@ check always passes is only tested.
 - That conditions are short and prefer traits, and aren't nested too deeply to be read.
 - That a source is the old one or the new one after a crash, a power cut or a failing disk. Each of
   the four commands is tried at each file operation, and so is each page that `publish` writes.
-- That two commands on one source act as if one ran after the other, or one stops as busy.
+- That two or three commands on one source act as if they ran one after the other.
 - That a link can't lead an output onto an input, or out of the folder of copies.
 - Speed. Two scripts run the commands on 500 editions in a few seconds, one for a page with 400
   sentences, and one for a page with repeated markup. slow/deep.sh folds 4,200 editions, and is run

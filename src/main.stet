@@ -53,6 +53,7 @@ data Refusal { message: Text }
 
 // A file is only written by `io.update`, which replaces it whole while other runs wait their turn.
 claim never uses files except [files.read, io.save_or_print, io.update, io.make_folders]
+
 claim before io.save_or_print(out, _) {
   if out is some(file) { is_stream(file) }
 }
@@ -60,10 +61,9 @@ claim before io.save_or_print(out, _) {
 // The disk has said that this isn't a plain file, or that it's a link that can't be replaced.
 spec fn is_stream(file: Path) -> Bool {
   (any io.stat(path) returned found { path == file and found is some(it) and it.kind is not :file })
-    or (io.update(file, _, _, _) failed _
-      and any io.stat_no_follow(path) returned found {
-        path == file and found is some(it) and it.kind is :link
-      })
+    or (io.update(file, _, _, _) failed _ and any io.stat_no_follow(path) returned found {
+      path == file and found is some(it) and it.kind is :link
+    })
 }
 
 // A source's text is only made where it's checked.
@@ -91,24 +91,25 @@ fn run(command: Command) {
 
 fn fold(table_file: Path, folder: Path, extension: Str, out: Path?) {
   // Only `out` is written, and it's neither the table nor a copy.
-  claim never uses files except [io.is_same_file, io.read_text, io.save_or_print]
+  claim never uses files except [deliver, io.is_same_file, io.read_text]
   claim before io.read_text(input, _) { differs_from(input, out) }
-  claim before io.save_or_print(target, _) { target == out }
+  claim before deliver(target, _) { target == out and inputs_are_untouched() }
 
-  (editions, copies) = read_editions(table_file, folder, extension, out)
-  io.save_or_print(out, add => add(folding.fold(editions, copies)))
+  deliver(out, () => {
+    (editions, copies) = read_editions(table_file, folder, extension, out)
+    folding.fold(editions, copies)
+  })
 }
 
 fn add_editions(source_file: Path, table_file: Path, folder: Path, extension: Str, out: Path?) {
   // Only `out` is written, and it's neither the table nor a copy. It may be the source.
-  claim never uses files except [files.read, io.save_or_print, io.update]
+  claim never uses files except [deliver, io.is_same_file, io.read_text, read_source]
   claim before io.read_text(input, _) { differs_from(input, out) }
-  claim before io.save_or_print(target, _) { target == out }
-  claim before io.update(target, _, _, _) { out == target }
+  claim before deliver(target, _) { target == out and inputs_are_untouched() }
 
-  (newcomers, copies) = read_editions(table_file, folder, extension, out)
-  rewrite(source_file, out, source => {
-    folding.add(source, newcomers, copies) catch clash {
+  deliver(out, () => {
+    (newcomers, copies) = read_editions(table_file, folder, extension, out)
+    folding.add(read_source(source_file), newcomers, copies) catch roster.Clash(clash) {
       fail Refusal { message: "{table_file}: {clash.message}" }
     }
   })
@@ -132,40 +133,74 @@ fn read_input(file: Path, out: Path?) -> Text {
 }
 
 fn expand(source_file: Path, name: Str, out: Path?) {
-  claim never uses files except [files.read, io.save_or_print]
-  claim before io.save_or_print(target, _) { differs_from(source_file, target) }
+  claim never uses files except [deliver, io.is_same_file, read_source]
+  claim before read_source(input) { differs_from(input, out) }
+  claim before deliver(target, _) { target == out and inputs_are_untouched() }
 
-  source = parse_source(source_file, io.read(source_file))
-  edition = source.roster.editions.first_where(edition => edition.name() == name)
-    else fail Refusal { message: "no edition is called '{name}'" }
+  deliver(out, () => {
+    protect_input(source_file, out)
+    source = read_source(source_file)
+    edition = source.roster.editions.first_where(edition => edition.name() == name)
+      else fail Refusal { message: "no edition is called '{name}'" }
 
-  protect_input(source_file, out)
-  io.save_or_print(out, add => add(source.expand(edition)))
+    source.expand(edition)
+  })
 }
 
 fn publish(source_file: Path, folder: Path, extension: Str) {
-  claim never uses files except [files.read, io.make_folders, io.save]
-  claim before io.save(target, _, _) { differs_from(source_file, target) }
+  claim never uses files except [files.read, io.make_folders, io.update]
+  claim before io.update(target, _, _, _) { differs_from(source_file, target) }
 
-  source = parse_source(source_file, io.read(source_file))
+  source = read_source(source_file)
   files = copy_files(source.roster, folder, extension)
   for file in files { protect_input(source_file, file) }
 
   io.make_folders(folder)
-  for row, edition in source.roster.editions { io.save(files[row], source.expand(edition)) }
+  for row, edition in source.roster.editions {
+    io.update(files[row], _ => {
+      // The check above refuses before any page is written, but only this one is sure.
+      protect_input(source_file, files[row])
+      source.expand(edition).into_bytes()
+    })
+  }
 }
 
-// Runs that rewrite a source in place take turns, so that neither loses the other's change.
 fn rewrite(source_file: Path, out: Path?, change: fn(Source) -> Text fails Refusal) {
-  if out is some(file) and io.is_same_file(source_file, file) {
-    io.update(file, contents => {
-      bytes = contents else fail io.error(file, :missing)
-      change(parse_source(source_file, bytes)).into_bytes()
-    })
-  } else {
-    written = change(parse_source(source_file, io.read(source_file)))
-    io.save_or_print(out, add => add(written))
+  claim before deliver(target, _) { target == out and inputs_are_untouched() }
+
+  deliver(out, () => change(read_source(source_file)))
+}
+
+// Saves or prints what `make` returns. Other runs can't replace the output while `make` runs, so
+// that's the place to read an input that may be the same file, or to ask whether it is.
+fn deliver(out: Path?, make: readonly fn() -> Text fails Refusal | io.Error) {
+  claim before io.update(target, _, _, _) { out == target }
+  claim before io.save_or_print(target, _) { target == out }
+
+  if out is some(file) and not (io.stat(file) is some(stat) and stat.kind is not :file) {
+    var has_turn = false
+    {
+      io.update(file, _ => {
+        has_turn = true
+        make().into_bytes()
+      })
+
+      return
+    } catch io.Error(error) {
+      // A link such as /dev/stdout is a stream, even if that's going to a plain file.
+      if has_turn or error.reason is not :invalid | :denied or not is_link(file) { fail error }
+    }
   }
+
+  text = make()
+  io.save_or_print(out, add => add(text))
+}
+
+fn is_link(file: Path) -> Bool { io.stat_no_follow(file) is some(stat) and stat.kind is :link }
+
+// No input has been read yet, or compared with the output.
+spec fn inputs_are_untouched() -> Bool {
+  io.read never called and io.read_text never called and io.is_same_file never called
 }
 
 fn retire(source: Source, names: [Text], matching: Text?) -> Text {
@@ -260,6 +295,7 @@ spec fn differs_from(input: Path, out: Path?) -> Bool {
   if out is some(file) { io.is_same_file(input, file) returned false } else { true }
 }
 
+// This can miss an input that's being replaced, unless it's called during the output's turn.
 fn protect_input(input: Path, out: Path?) {
   file = out else return
   if io.is_same_file(input, file) {
@@ -267,7 +303,8 @@ fn protect_input(input: Path, out: Path?) {
   }
 }
 
-fn parse_source(file: Path, contents: [u8]) -> Source {
+fn read_source(file: Path) -> Source {
+  contents = io.read(file)
   text = contents.utf8() else fail io.error(file, :not_utf8)
   reader.parse(text) catch mistake { fail refusal_for(file, mistake) }
 }

@@ -365,7 +365,6 @@ test "a source that was saved stays, though a third run is killed beside it" wit
     sim.set_max_delay(4s)
     outcomes = simulate(
       only: [:process_crash],
-      replay: "crash(Disk.publish, 1), order(22710102)",
       () => tasks.map(commands, command => run_command("{command} -o old.src")),
     )
     if outcomes[0].exit_code == 0 {

@@ -33,6 +33,11 @@ expect_exit 1 publish page.src --into pages
 ln -sf ../editions.csv pages/b.txt
 expect_exit 2 publish page.src --into pages
 
+# Nor can one edition's page be written over another's.
+ln -sf a.txt pages/b.txt
+expect_exit 2 publish page.src --into pages
+cmp pages/a.txt copies/a.txt
+
 echo Secret. > secret
 ln -s ../secret copies/c.txt
 printf 'edition\nc\n' > new.csv

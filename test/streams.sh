@@ -1,0 +1,23 @@
+#!/bin/sh
+# Gives $PROGRAM outputs that can't be replaced, and have to be written as they are.
+set -eu
+printf 'edition\na\n---\nA.\n' > page.src
+
+"$PROGRAM" simplify page.src -o /dev/null
+"$PROGRAM" simplify page.src -o /dev/stdout | cmp - page.src
+
+ln -s /dev/stdout link
+for out in /dev/stdout link; do
+  echo Earlier. > got
+  "$PROGRAM" simplify page.src -o $out >> got
+  { echo Earlier.; cat page.src; } | cmp - got
+done
+
+"$PROGRAM" simplify page.src -o /dev/stderr 2> got
+cmp got page.src
+
+mkfifo pipe
+timeout 30 cat pipe > got &
+"$PROGRAM" simplify page.src -o pipe
+wait
+cmp got page.src
