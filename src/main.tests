@@ -153,6 +153,17 @@ test "retire refuses what's unknown, unclear or everything" with scenarios {
   })
 }
 
+test "an option that's given twice is refused" with scenarios {
+  (command, option) = each(
+    ("retire page.src --where title=yachts --where country=uk -o page.src", "--where"),
+    ("retire page.src yachts -o other.src -o page.src", "--out"),
+  )
+  with_tool(() => {
+    expect run_command(command) == unreadable("{option} was given twice (see --help)")
+    expect read_file("page.src") == source_text
+  })
+}
+
 test "a name that's both an edition and a title has to mean one thing" with scenarios {
   with_tool(() => {
     write_file("both.src", "edition,title\na,a\na-us,a\nb,b\n---\nHi")
