@@ -40,6 +40,7 @@ None.
 - The commands nest choices at most 4,000 deep, and write any deeper ones side by side.
 - `retire` refuses an unknown name, a `--where` that fits nobody, retiring every edition, and a name
   that means different editions as a title and as an edition.
+- An option can't be given twice. For two conditions, join them with `and` or `or` in one `--where`.
 - `add` needs a table with the source's columns, the same one first, and only new names.
 - Files have to be UTF-8. Cells are trimmed, can't hold line breaks, and are compared by exact
   spelling.

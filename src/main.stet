@@ -314,7 +314,7 @@ fn refusal_for(file: Path, mistake: Mistake) -> Refusal {
 }
 
 fn main() -> u8 {
-  command = cli.read<Command>("editions") catch e { return cli.report(e) }
+  command = cli.read<Command>("editions", reject_repeats: true) catch e { return cli.report(e) }
   run(command) catch e {
     return match e {
       Refusal(refusal) => io.report(1, "editions: {system.unquoted_line(refusal.message)}")
