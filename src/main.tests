@@ -183,6 +183,15 @@ test "retire finds a title under a heading in any case, and works without one" w
   })
 }
 
+test "an empty name isn't the title of the editions that have none" with scenarios {
+  with_tool(() => {
+    write_file("blank.src", "edition,title\na,\nb,t\nc,\n---\nHi")
+    expect run_command("retire blank.src ''") == refused("no edition or title is called ''")
+    expect run_command(`retire blank.src --where 'title = ""'`).stdout
+      == "edition,title\nb,t\n---\nHi"
+  })
+}
+
 const listed_source = source_text.replace("country = us", "edition = garden-us")
 
 test "simplify rewrites a list as a test on a trait" with scenarios {
