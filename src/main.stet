@@ -219,6 +219,13 @@ fn rows_to_retire(names: [Text], matching: Text?, editions: Roster) -> BitSet {
     }
   }
 
+  // An edition that has no title is only retired by its own name, or by the condition.
+  claim if succeeds and matching is none and editions.title_column() is some(column) {
+    every row, edition in editions.editions {
+      if result.has(row) and edition.values[column].is_empty() { names.has(edition.values[0]) }
+    }
+  }
+
   var rows = BitSet.new()
   for at, name in names {
     invariant every row, edition in editions.editions {
