@@ -15,7 +15,8 @@ None.
    writes over one of its inputs, unless it's the source that I asked it to rewrite.
 
 ## Other rules
-- A title can be one edition, or a magazine with several. The `title` column is optional.
+- A title can be one edition, or a magazine with several. The `title` column is optional, and an
+  edition whose cell there is blank has no title.
 - A nested condition is exact among the editions that reach it, so inside `{if country = uk}` a test
   needn't mention the country again.
 - A trait wins even if it fits by coincidence. If a title's only edition is also the only Irish one,

@@ -243,12 +243,13 @@ fn rows_to_retire(names: [Text], matching: Text?, editions: Roster) -> BitSet {
   rows
 }
 
-// The name is the edition's own, or its title's.
+// The name is the edition's own, or its title's. A blank cell is no title.
 spec fn is_called(edition: Edition, name: Str, editions: Roster) -> Bool {
   edition.values.get(0) is some(own) and own == name
     or editions.title_column() is some(column)
       and edition.values.get(column) is some(title)
       and title == name
+      and not title.is_empty()
 }
 
 fn rows_called(name: Str, editions: Roster) -> BitSet {
@@ -260,7 +261,7 @@ fn rows_called(name: Str, editions: Roster) -> BitSet {
 
   var named = editions.rows_with(roster.name_column, name)
   titled = editions.title_column().map(column => editions.rows_with(column, name)) else BitSet.new()
-  if named.is_empty() and titled.is_empty() {
+  if name.is_empty() or (named.is_empty() and titled.is_empty()) {
     fail Refusal { message: "no edition or title is called '{name}'" }
   }
 
