@@ -10,6 +10,11 @@ test "a stop inside a sentence doesn't end it" {
   expect sentences_of(text) == [text[..]]
 }
 
+test "an abbreviation may follow a tag, a bracket or a tab" {
+  text = each("<p>Dr. Lee is in.", "Ask (Mrs. Wu) today.", "Ask\tProf. Lee.")
+  expect sentences_of(text) == [text[..]]
+}
+
 test "only spacing is left out" (text: Text) {
   sentences = sentences_of(text)
   expect sentences.all(
