@@ -15,6 +15,13 @@ test "an abbreviation may follow a tag, a bracket or a tab" {
   expect sentences_of(text) == [text[..]]
 }
 
+test "an abbreviation runs on just where it's a whole word" (before: Char) {
+  is_joined = unicode.is_letter(before) or before.is_digit()
+  for word in ["Dr.", "Mr.", "Mrs.", "Ms.", "Prof.", "St."] {
+    expect (sentences_of("A{before}{word} Lee").last() == "Lee") == is_joined
+  }
+}
+
 test "only spacing is left out" (text: Text) {
   sentences = sentences_of(text)
   expect sentences.all(
