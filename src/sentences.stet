@@ -53,7 +53,12 @@ fn first_sentence_size(line: Str) -> Size {
 }
 
 fn runs_on(before: Str, after: Str) -> Bool {
-  last_word = before.cut_last(' ').1 else before
   (next, _) = after.trim_chars(spacing).decode_char(0) else return false
-  abbreviations.has(last_word) or unicode.is_lower(next)
+  abbreviations.any(word => ends_with_word(before, word)) or unicode.is_lower(next)
+}
+
+fn ends_with_word(text: Str, word: Str) -> Bool {
+  var rest = text.strip_suffix(word) else return false
+  previous = rest.next_back() else return true
+  not (unicode.is_letter(previous) or previous.is_digit())
 }
