@@ -1,3 +1,4 @@
+import sim
 import ./helpers { passages_of }
 import ./reader
 import ./source { Source }
@@ -69,4 +70,17 @@ test "every edition gets just its own passages" (holders: List<[Bool; 5]>) {
 test "the deepest nesting that's written can be read" {
   body = `{if country = uk}`.repeat(max_levels) + `{end}`.repeat(max_levels)
   expect reader.parse(header + "---\n" + body) succeeds
+}
+
+fn bytes_to_nest(passages: [Passage]) -> Int {
+  editions = roster.parse(header)
+  sim.bytes_allocated(() => { _ = nest(passages, editions) })
+}
+
+const long_size = 100_000
+
+test "a long passage isn't copied for each choice that it's inside" {
+  var passages = passages_of("A0123 B012 C01 D0")
+  passages[3].text = "D".repeat(long_size)
+  expect bytes_to_nest(passages) < 2 * long_size
 }
