@@ -84,3 +84,17 @@ test "a long passage isn't copied for each choice that it's inside" {
   passages[3].text = "D".repeat(long_size)
   expect bytes_to_nest(passages) < 2 * long_size
 }
+
+type Holders = Int where 1 <= it < 32
+
+test "however passages nest, each one's text is copied just once" (holders: List<Holders>) {
+  short = holders.map(bits => Passage {
+    text: "A",
+    editions: BitSet.of(
+      [0, 1, 2, 3, 4].filter(row => ((bits >> row) & 1) == 1).map(it => Size(it))
+    ),
+  })
+
+  long = short.map(passage => Passage { ..passage, text: "A".repeat(1000) })
+  expect bytes_to_nest(long) - bytes_to_nest(short) <= 1100 * holders.size
+}
