@@ -114,5 +114,5 @@ check always passes is only tested.
 - That two or three commands on one source act as if they ran one after the other.
 - That a link can't lead an output onto an input, or out of the folder of copies.
 - Speed. Two scripts run the commands on 500 editions in a few seconds, one for a page with 400
-  sentences, and one for a page with repeated markup. slow/deep.sh folds 4,200 editions, and is run
-  by hand, since it needs about 6 GB of memory.
+  sentences, and one for a page with repeated markup. A third folds 4,200 editions that nest as
+  deeply as they can.

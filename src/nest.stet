@@ -18,11 +18,14 @@ pub fn nest(passages: [Passage], roster: Roster, levels: Int = max_levels) -> Li
     text_for(result, edition) == text_in(passages, row)
   }
 
-  nodes_for(passages, roster.all_rows(), roster, levels)
+  // Each level of choices has a list of the passages inside it, so those are only borrowed.
+  var borrowed = List<read Passage>()
+  for passage in passages { borrowed.push(passage) }
+  nodes_for(borrowed, roster.all_rows(), roster, levels)
 }
 
 // `readers` are the editions that reach these nodes.
-fn nodes_for(passages: [Passage], readers: BitSet, roster: Roster, levels: Int) -> List<Node> {
+fn nodes_for(passages: [read Passage], readers: BitSet, roster: Roster, levels: Int) -> List<Node> {
   claim every row, edition in roster.editions {
     if readers.has(row) { text_for(result, edition) == text_in(passages, row) }
   }
@@ -48,7 +51,7 @@ fn nodes_for(passages: [Passage], readers: BitSet, roster: Roster, levels: Int) 
   nodes
 }
 
-spec fn covers(groups: [BitSet], passages: [Passage]) -> Bool {
+spec fn covers(groups: [BitSet], passages: [read Passage]) -> Bool {
   every passage in passages {
     any group in groups { group.has_all(passage.editions) }
   }
@@ -57,7 +60,7 @@ spec fn covers(groups: [BitSet], passages: [Passage]) -> Bool {
 // Makes a branch for each group. A condition only has to reject the editions that no earlier branch
 // has taken, and a branch that takes all of those needs none.
 fn branches_for(
-  passages: [Passage],
+  passages: [read Passage],
   groups: [BitSet],
   readers: BitSet,
   roster: Roster,
@@ -94,7 +97,8 @@ fn branches_for(
   branches
 }
 
-fn passages_for(group: BitSet, passages: [Passage]) -> List<Passage> {
+fn passages_for(group: BitSet, passages: [read Passage]) -> List<read Passage> {
+  from passages
   claim every row: Int {
     if group.has(row) { text_in(result, row) == text_in(passages, row) }
   }
@@ -119,7 +123,7 @@ fn condition_for(wanted: BitSet, unwanted: BitSet, roster: Roster) -> Condition?
 // branches. A choice starts with one layer of alternatives. If it may have choices inside it, it
 // takes in each further layer that fits inside its branches, or has a passage that they all fit
 // inside.
-fn plan_choice(passages: [Passage], readers: BitSet, may_nest: Bool) -> (Size, List<BitSet>) {
+fn plan_choice(passages: [read Passage], readers: BitSet, may_nest: Bool) -> (Size, List<BitSet>) {
   claim result.0 <= passages.size and covers(result.1, passages[..result.0])
 
   var groups = first_layer(passages, readers)
@@ -141,7 +145,7 @@ fn plan_choice(passages: [Passage], readers: BitSet, may_nest: Bool) -> (Size, L
 }
 
 // Returns the editions of the first passages, for as long as those are alternatives to each other.
-fn first_layer(passages: [Passage], readers: BitSet) -> List<BitSet> {
+fn first_layer(passages: [read Passage], readers: BitSet) -> List<BitSet> {
   claim result.size <= passages.size
   claim every at, editions in result { identical(editions, passages[at].editions) }
 

@@ -1,7 +1,6 @@
 #!/bin/sh
 # Folds 4,200 editions, each with one more line than the last, which would nest too deeply to be
-# read. It needs about 6 GB of memory, so the gate doesn't run it. Run it in an empty folder, with
-# the built program's path in PROGRAM.
+# read, by $PROGRAM.
 set -eu
 mkdir copies
 
