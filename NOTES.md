@@ -1,7 +1,11 @@
 # Notes
 
 ## Open questions about the spec
-None.
+- Should `publish` remove a retired edition's page? It leaves it, so that page stays in the folder
+  and misses later corrections. Removing it would mean deleting files that the source doesn't name.
+- Are there editions in German or French? After `„Hallo.“` or `« Oui. »`, the closing quote isn't
+  recognized, so the next sentence isn't shared with an edition that has it without the quotation.
+  Each edition's text is still exact. The alternative is to teach the splitter those quotes.
 
 ## Rules that must always hold
 1. Expanding the source for any edition that I supplied gives back its copy, byte for byte.
@@ -28,7 +32,8 @@ None.
   that's added to a source by hand gets whatever they select, while `add` gives it its own copy.
 - A choice's branches go from the fewest editions to the most.
 - A sentence ends at a line break, at `。！？`, or at `.!?…؟।` before a space, unless a small letter
-  comes next or the word is Dr., Mr., Mrs., Ms., Prof. or St.
+  comes next or the word is Dr., Mr., Mrs., Ms., Prof. or St. A closing quote or bracket right after
+  the stop belongs to the sentence.
 - Where the editions disagree about the order of single sentences, some of those are still shared,
   and repeated sentences give way to them too. Which ones are shared is a best guess.
 - Mending a single sentence may pair the repeated ones around it anew, as far as the nearest single
