@@ -363,3 +363,80 @@ test "a new edition shares a repeated tag that an editor has split in only one p
   body = page(`<p{if country = us} id=a{end}>/A./</p>/<p>/B./</p>`)
   expect added(body, page("<p>/A./</p>/<p>/B./</p>")) == body
 }
+
+// The top of a source whose editions are named after their countries.
+fn header_for(countries: [Text]) -> Text {
+  "edition,country\n" + countries.map(country => "{country},{country}\n").join("") + "---\n"
+}
+
+fn folded_for(countries: [Text], copies: [Text]) -> Text {
+  top = header_for(countries)
+  fold(reader.parse(top).roster, copies).trim_prefix(top)
+}
+
+test "the sentence after a German quotation is written once" {
+  expect folded_for(
+    ["de", "at"],
+    ["„Die beste Zeitschrift.“ Jetzt abonnieren.\n", "„Ein Genuss.“ Jetzt abonnieren.\n"],
+  ) == page(`{if country = de}„Die beste Zeitschrift.“{else}„Ein Genuss.“{end} Jetzt abonnieren.`)
+  expect folded_for(
+    ["de", "at"],
+    ["»Toll.« Jetzt abonnieren. »Ein Genuss.«\n", "Jetzt abonnieren. Danke.\n"],
+  )
+    == page(
+      `{if country = de}»Toll.« {end}Jetzt abonnieren. `
+        + `{if country = de}»Ein Genuss.«{else}Danke.{end}`
+    )
+}
+
+test "the sentence after a French quotation is written once" {
+  expect folded_for(["fr", "be"], ["« Un régal ! » Abonnez-vous.\n", "Abonnez-vous.\n"])
+    == page(`{if country = fr}« Un régal ! » {end}Abonnez-vous.`)
+}
+
+test "a new edition shares the sentence after a quotation" {
+  source = reader.parse(header_for(["fr"]) + "« Superbe. » Abonnez-vous.\n")
+  expect add(source, roster.parse("edition,country\nch,ch\n"), ["« Un régal ! » Abonnez-vous.\n"])
+    == header_for(["fr", "ch"])
+      + page(`{if country = fr}« Superbe. »{else}« Un régal ! »{end} Abonnez-vous.`)
+}
+
+test "simplifying and retiring mend a sentence that's written twice after a quotation" {
+  twice = page(
+    `{if country = de}»Die beste Zeitschrift.« Jetzt abonnieren.`
+      + `{else}„Er sagt: ‚Ein Genuss.‘“ Jetzt abonnieren.{end} Danke.`
+  )
+  once = header_for(["de", "at"]) + page(
+    `{if country = de}»Die beste Zeitschrift.«{else}„Er sagt: ‚Ein Genuss.‘“{end} `
+      + `Jetzt abonnieren. Danke.`
+  )
+  expect simplify(reader.parse(header_for(["de", "at"]) + twice)) == once
+  expect retire(reader.parse(header_for(["de", "at", "ch"]) + twice), BitSet.of([2])) == once
+}
+
+test "a tag between a stop and its » counts as put there by hand" {
+  quotes = `{if country = uk}« Superbe.{else}« Un régal !{end} »`
+  expect retired(quotes + `{if country = uk} Merci.{else} Merci.{end}`, [2]) == quotes + " Merci."
+  expect retired(quotes + " Merci.", [2]) == quotes + " Merci."
+}
+
+test "a sentence goes on after a quotation if a small letter comes next" {
+  expect folded_for(
+    ["fr", "be"],
+    [
+      "« Lisez-le. Un régal ! » dit le jury. Merci.\n",
+      "« Lisez-le. Superbe ! » dit le jury. Merci.\n",
+    ],
+  )
+    == page(
+      `« Lisez-le. {if country = fr}Un régal ! » dit le jury.`
+        + `{else}Superbe ! » dit le jury.{end} Merci.`
+    )
+}
+
+test "a mark that closes no quotation begins the next sentence" {
+  expect folded_for(["uk", "us"], ["Subscribe today. » Read more\n", "Subscribe today. Call us.\n"])
+    == page(`Subscribe today. {if country = uk}» Read more{else}Call us.{end}`)
+  expect folded_for(["cn", "sg"], ["欢迎订阅。“很好。”\n", "欢迎订阅。谢谢。\n"])
+    == page(`欢迎订阅。{if country = cn}“很好。”{else}谢谢。{end}`)
+}
