@@ -140,6 +140,60 @@ test "simplify and retire write an agreed single sentence once" (seed: u64) {
   }
 }
 
+// Ways to quote a sentence, which W stands for.
+const quotations: List<Text> = [
+  "“W.”",
+  "„W.“",
+  "„Er sagt: ‚W!‘“",
+  "»W?«",
+  "»Er sagt: ›W…‹«",
+  "«W.»",
+  "‹W.›",
+  "« W ! »",
+  "«\u{a0}W.\u{a0}»",
+  "«\u{202f}W\u{202f}?\u{202f}»",
+]
+
+test "an agreed single sentence is written once after any quotation" (seed: u64) {
+  var rng = random.new(seed), lines = List<Passage>(), unwrapped = List<Passage>()
+  for at, line in draw_lines(edit rng) {
+    quotation = quotations[rng.below(quotations.size)].replace("W", "Praise {at}")
+    lines.push(Passage { ..line, text: "{quotation} {line.text}" })
+    unwrapped.extend([Passage { ..line, text: quotation }, line])
+  }
+
+  source = source_of(lines, edition_count)
+  copies = source.copies()
+  var results: List<Text> = [folding.fold(source.roster, copies), folding.simplify(source)]
+  for count in 1..edition_count { results.push(add_rest(source_of(lines, count), copies)) }
+  results.push(folding.retire(source, BitSet.of([3])) else panic("three editions are left"))
+
+  // With a line for each sentence, nothing depends on finding where they end.
+  plain = source_of(unwrapped, edition_count).copies()
+  for written in results {
+    after = reader.parse(written)
+    count = after.roster.editions.size
+    expect after.copies() == copies[..count]
+    for sentence in agreed_singles(plain[..count]) { expect written.count(sentence) == 1 }
+  }
+}
+
+test "no tag is put between a stop and its », though the « is in another passage" (seed: u64) {
+  var rng = random.new(seed)
+  copies = List.filled_by(edition_count, _ => {
+    "« Read it." + words.filter(_ => rng.below(2) == 0).map(word => " {word} ! »").join("")
+  })
+
+  rows = List.filled_by(edition_count, row => Size(row))
+  source = reader.parse(folding.fold(roster.parse(table_of(rows)), copies))
+  earlier = folding.retire(source, BitSet.of([3])) else panic("three editions are left")
+  for written in [folding.simplify(source), add_rest(reader.parse(earlier), copies)] {
+    for word in words {
+      expect written.count("{word} ! »") == if copies.any(it => it.contains(word)) { 1 } else { 0 }
+    }
+  }
+}
+
 // Ways to write a sentence whose middle differs between the sides. W stands for its word.
 const wordings: List<Text> = [
   `{if side = even}W-head W-even W-tail{else}W-head W-odd W-tail{end}`,
