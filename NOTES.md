@@ -3,9 +3,6 @@
 ## Open questions about the spec
 - Should `publish` remove a retired edition's page? It leaves it, so that page stays in the folder
   and misses later corrections. Removing it would mean deleting files that the source doesn't name.
-- Are there editions in German or French? After `„Hallo.“` or `« Oui. »`, the closing quote isn't
-  recognized, so the next sentence isn't shared with an edition that has it without the quotation.
-  Each edition's text is still exact. The alternative is to teach the splitter those quotes.
 
 ## Rules that must always hold
 1. Expanding the source for any edition that I supplied gives back its copy, byte for byte.
@@ -13,8 +10,9 @@
 3. After I retire a title, no branch is left that none of the surviving editions can reach.
 4. Adding or retiring editions never changes the text of the others.
 5. A sentence that no edition repeats, and whose order the editions agree on, is written once,
-   however much markup or how many dividers stand around it, so that one correction reaches them
-   all. Only the parts of a sentence that I've shared by hand come before that.
+   however much markup or how many dividers stand around it, and after a German or French quotation
+   too, so that one correction reaches them all. Only the parts of a sentence that I've shared by
+   hand come before that.
 6. A command that fails or is interrupted never leaves me with half a source, and no command
    writes over one of its inputs, unless it's the source that I asked it to rewrite.
 
@@ -33,7 +31,7 @@
 - A choice's branches go from the fewest editions to the most.
 - A sentence ends at a line break, at `。！？`, or at `.!?…؟।` before a space, unless a small letter
   comes next or the word is Dr., Mr., Mrs., Ms., Prof. or St. A closing quote or bracket right after
-  the stop belongs to the sentence.
+  the stop belongs to the sentence. README.md says which German and French marks count.
 - Where the editions disagree about the order of single sentences, some of those are still shared,
   and repeated sentences give way to them too. Which ones are shared is a best guess.
 - Mending a single sentence may pair the repeated ones around it anew, as far as the nearest single

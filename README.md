@@ -56,7 +56,16 @@ A sentence is *single* if no edition has it more than once. After `fold`, `add`,
 it, and whatever the order of the table's rows. Only the editions in the new source count. If a
 source has a single sentence twice, `simplify` mends it.
 
+A closing quote belongs to the sentence before it, in German and French too:
+- Right after one of the stops `.!?…؟।`, the marks `“ ‘ « ‹ ›` close a quotation, as `" ' ” ’ »` do.
+  Several may follow one another. After `。！？` the first five begin the next sentence.
+- A `»` may also stand one space after such a stop, as in `« Un régal ! »`. The space can be an
+  ordinary one, U+00A0 or U+202F. There has to be a `«` earlier on the line, and no letter or digit
+  right after the `»`, so it begins a sentence in `Subscribe today. » Read more`.
+
 The limits:
+- No other way of quoting is known, such as `‹ Oui. ›`, `« Il dit “oui.” »` or a `« … »` that runs
+  over a line break. The sentence after such a quotation may be written more than once.
 - A single sentence may be written more than once if the editions disagree about its order among
   the single sentences. They can do so directly, as with "A. B." and "B. A.", or through a chain of
   editions, as with "A. B.", "B. C." and "C. A.".
@@ -67,7 +76,8 @@ The limits:
   `Pay {if country = us}$6{else}£5{end} a year.`, stay shared, and that comes first. They count in
   the order as single sentences do, even if they're repeated, so they can keep a single sentence
   apart. If a single sentence is split like this in one place, it's split alike for all of its
-  editions. A repeated one that's whole in another place stays whole there.
+  editions. A repeated one that's whole in another place stays whole there. A tag between
+  a stop and its `»` counts as put there by hand, even if an earlier version wrote it.
 - Sentences have to be identical to be shared, and a line break ends one. So copies that are wrapped
   differently share less, and a tag on a sentence's line may count as part of that sentence.
 

@@ -6,18 +6,6 @@ import ./parts { parts_of }
 import ./passage { Passage }
 import ./sentences { sentences_of }
 
-// Returns the alignment that a source's passages amount to.
-pub fn of_passages(passages: [Passage]) -> List<Passage> {
-  var alignment = List<Passage>()
-  for passage in passages {
-    for text in sentences_of(passage.text) {
-      alignment.push(Passage { text, editions: passage.editions })
-    }
-  }
-
-  alignment
-}
-
 // The sentences that an editor has split by hand, with a tag inside them, and the parts of each.
 pub type Splits { parts: Map<Text, List<Text>> = Map() }
 

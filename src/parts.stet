@@ -33,15 +33,13 @@ pub fn parts_of(alignment: [Passage], edition: Size, sentences: [Str]) -> List<L
   found
 }
 
-// Cuts passages until each of the singles has the same parts in every edition, and no passage
-// reaches beyond a sentence. Cutting a shared passage cuts all of its sentences, so this may take
-// several rounds.
-pub fn cut_alike(
-  take given: List<Passage>,
-  sentences: [List<Str>],
-  singles: Set<Str>,
-) -> List<Passage> {
-  var alignment = given
+// Cuts a source's passages until each of the singles has the same parts in every edition, and no
+// passage reaches beyond a sentence. Cutting a shared passage cuts all of its sentences, so this
+// may take several rounds. A passage alone doesn't show where its sentences end, since a » may
+// close a « that's in another.
+pub fn cut_alike(given: [Passage], sentences: [List<Str>], singles: Set<Str>) -> List<Passage> {
+  var alignment = given.map(it => Passage { ..it, text: it.text.trim_chars(spacing) })
+  alignment.retain(passage => not passage.text.is_empty())
   loop {
     cuts = cuts_for(alignment, sentences, singles)
     if cuts.all(offsets => offsets.is_empty()) { return alignment }

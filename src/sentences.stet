@@ -13,9 +13,9 @@ pub fn sentences_of(text: Str) -> List<Str> {
   // The mark is split off, so that it doesn't make the first sentence differ between copies.
   if text.starts_with(byte_order_mark) { sentences.push(byte_order_mark) }
   for line in text.trim_prefix(byte_order_mark).split('\n') {
-    var rest = line.trim_chars(spacing)
+    var rest = line.trim_chars(spacing), has_opener = false
     while not rest.is_empty() {
-      size = first_sentence_size(rest)
+      size = first_sentence_size(rest, edit has_opener)
       sentences.push(rest[..size])
       rest = rest[size..].trim_chars(spacing)
     }
@@ -34,10 +34,17 @@ table mark_of(char: Char) -> Mark {
   else                                   => :other
 }
 
-fn first_sentence_size(line: Str) -> Size {
+// `has_opener` says whether the line has had a «, in this sentence or an earlier one.
+fn first_sentence_size(line: Str, edit has_opener: Bool) -> Size {
   var at = 0, previous = Mark.other
   for char in line.chars {
-    mark = mark_of(char)
+    var mark = mark_of(char)
+    if previous is :stop {
+      // German and French close with these, but after a wide stop they open the next sentence.
+      if char is '“' | '‘' | '«' | '‹' | '›' { mark = :closer }
+      if has_opener and is_at_spaced_closer(line[..at], line[at..]) { mark = :closer }
+    }
+
     if mark is :other {
       if previous is :wide_stop { return at }
       if previous is :stop and char is ' ' | '\t' and not runs_on(line[..at], line[at..]) {
@@ -46,10 +53,23 @@ fn first_sentence_size(line: Str) -> Size {
     }
 
     if mark is not :closer { previous = mark }
+    if char == '«' { has_opener = true }
     at += char.utf8_size()
   }
 
   line.size
+}
+
+// French has a space between a stop and its ». A » that's right before a word opens a quotation.
+fn is_at_spaced_closer(before: Str, after: Str) -> Bool {
+  var behind = before
+  if not (behind.next_back() is some(last) and mark_of(last) is :stop) { return false }
+  rest = after.strip_prefix(" »")
+    else after.strip_prefix("\u{a0}»")
+    else after.strip_prefix("\u{202f}»")
+    else return false
+  (next, _) = rest.decode_char(0) else return true
+  not (unicode.is_letter(next) or unicode.is_digit(next))
 }
 
 fn runs_on(before: Str, after: Str) -> Bool {

@@ -14,7 +14,7 @@ import ./ties { Ties }
 pub fn align_all(passages: [Passage], earlier: [Text], added: [Text]) -> List<Passage> {
   sentences = earlier.map(text => sentences_of(text)) + added.map(text => sentences_of(text))
   singles = singles_in(sentences)
-  given = cut_alike(align.of_passages(passages), sentences[..earlier.size], singles)
+  given = cut_alike(passages, sentences[..earlier.size], singles)
   splits = align.Splits.of(given, sentences[..earlier.size])
   var guess = merge_repeats(given)
   for at, text in added {
