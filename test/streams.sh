@@ -9,8 +9,9 @@ printf 'edition\na\n---\nA.\n' > page.src
 ln -s /dev/stdout link
 for out in /dev/stdout link; do
   echo Earlier. > got
-  "$PROGRAM" simplify page.src -o $out >> got
+  "$PROGRAM" simplify page.src -o $out >> got 2> said
   { echo Earlier.; cat page.src; } | cmp - got
+  diff /dev/null said
 done
 
 "$PROGRAM" simplify page.src -o /dev/stderr 2> got
