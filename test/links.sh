@@ -28,6 +28,12 @@ for link in 'ln -f' 'ln -sf'; do
   rm out
 done
 
+# Nor can a link to standard output, when that's going to an input.
+ln -s /dev/stdout out
+code=0
+"$PROGRAM" expand page.src a -o out >> page.src 2> /dev/null || code=$?
+[ "$code" = 1 ]
+
 ln page.src pages/b.txt
 expect_exit 1 publish page.src --into pages
 ln -sf ../editions.csv pages/b.txt
