@@ -55,4 +55,6 @@
 - `publish` replaces one file at a time, and doesn't remove a retired edition's file.
 - Commands that write the same file take turns, and each reads its inputs once its turn has come.
   Only `publish` reads the source first, and then takes a turn for each page.
+- An output that's a link to standard output or standard error is written as that stream, without a
+  turn. So is a link to the file that the stream is redirected to.
 - A file that already has the right contents is left alone, and keeps its date.

@@ -97,8 +97,8 @@ The limits:
   refuses a valid table only if its headings differ, another one is first, or a name is taken.
 - A table has an edition, a value in every column of every row, and no heading or name twice.
 - A file is only written by the library's call that replaces it whole while other runs wait. The
-  exceptions are an output that isn't a plain file, and a link that this call can't replace, such as
-  /dev/stdout.
+  exceptions are an output that isn't a plain file, and a link that leads to standard output or
+  standard error, or that this call can't replace, such as /dev/fd/3.
 - Before `fold` or `add` reads the table or a copy, the disk has said that it isn't the output.
   Before `expand` reads the source, or `publish` writes a page, it has said the same of the source.
   That its answer is still right when the output is written is only tested.
@@ -123,6 +123,7 @@ check always passes is only tested.
   the four commands is tried at each file operation, and so is each page that `publish` writes.
 - That two or three commands on one source act as if they ran one after the other.
 - That a link can't lead an output onto an input, or out of the folder of copies.
+- That a command which works says nothing else, whether `-o` is a file, a stream or a link to one.
 - Speed. Two scripts run the commands on 500 editions in a few seconds, one for a page with 400
   sentences, and one for a page with repeated markup. A third folds 4,200 editions that nest as
   deeply as they can.

@@ -58,12 +58,14 @@ claim before io.save_or_print(out, _) {
   if out is some(file) { is_stream(file) }
 }
 
-// The disk has said that this isn't a plain file, or that it's a link that can't be replaced.
+// The disk has said that this isn't a plain file, or that it's a link that leads to standard error
+// or can't be replaced.
 spec fn is_stream(file: Path) -> Bool {
   (any io.stat(path) returned found { path == file and found is some(it) and it.kind is not :file })
-    or (io.update(file, _, _, _) failed _ and any io.stat_no_follow(path) returned found {
-      path == file and found is some(it) and it.kind is :link
-    })
+    or ((io.is_same_file(file, standard_error()) returned true or io.update(file, _, _, _) failed _)
+      and any io.stat_no_follow(path) returned found {
+        path == file and found is some(it) and it.kind is :link
+      })
 }
 
 // A source's text is only made where it's checked.
@@ -177,7 +179,15 @@ fn deliver(out: Path?, make: readonly fn() -> Text fails Refusal | io.Error) {
   claim before io.update(target, _, _, _) { out == target }
   claim before io.save_or_print(target, _) { target == out }
 
-  if out is some(file) and not (io.stat(file) is some(stat) and stat.kind is not :file) {
+  // A link to a standard stream is never tried as a file, since the library would report a denial.
+  if out is some(file) and is_link_to(file, "/dev/stdout") {
+    text = make()
+    return io.with_stdout(add => add(text))
+  }
+
+  if out is some(file)
+      and not (io.stat(file) is some(stat) and stat.kind is not :file)
+      and not is_link_to(file, standard_error()) {
     var has_turn = false
     {
       io.update(file, _ => {
@@ -187,7 +197,7 @@ fn deliver(out: Path?, make: readonly fn() -> Text fails Refusal | io.Error) {
 
       return
     } catch io.Error(error) {
-      // A link such as /dev/stdout is a stream, even if that's going to a plain file.
+      // A link such as /dev/fd/3 is a stream, even if that's going to a plain file.
       if has_turn or error.reason is not :invalid | :denied or not is_link(file) { fail error }
     }
   }
@@ -197,6 +207,15 @@ fn deliver(out: Path?, make: readonly fn() -> Text fails Refusal | io.Error) {
 }
 
 fn is_link(file: Path) -> Bool { io.stat_no_follow(file) is some(stat) and stat.kind is :link }
+
+// A stream that can't be looked at mustn't stop a save. If the fault is the link's, the save says
+// so.
+fn is_link_to(file: Path, stream: Path) -> Bool {
+  is_link(file) and (io.is_same_file(file, stream) catch _ { false })
+}
+
+// This is a function so that a claim can name it.
+fn standard_error() -> Path { "/dev/stderr" }
 
 // No input has been read yet, or compared with the output.
 spec fn inputs_are_untouched() -> Bool {
