@@ -1,8 +1,7 @@
 # Notes
 
 ## Open questions about the spec
-- Should `publish` remove a retired edition's page? It leaves it, so that page stays in the folder
-  and misses later corrections. Removing it would mean deleting files that the source doesn't name.
+None.
 
 ## Rules that must always hold
 1. Expanding the source for any edition that I supplied gives back its copy, byte for byte.
@@ -52,7 +51,7 @@
   only in case.
 - A file in the folder of copies is ignored if the table doesn't list it. A link there can't lead
   out of the folder.
-- `publish` replaces one file at a time, and doesn't remove a retired edition's file.
+- `publish` replaces one file at a time.
 - Commands that write the same file take turns, and each reads its inputs once its turn has come.
   Only `publish` reads the source first, and then takes a turn for each page.
 - An output that's a link to standard output or standard error is written as that stream, without a

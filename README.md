@@ -23,6 +23,9 @@ Without `-o`, the result is printed. To change a source in place, use `-o` and n
 The exit code is 1 for a mistake in a table, a source or a name, and 2 for a wrong command line or a
 file that can't be read or written.
 
+`publish` never deletes a file. After you retire an edition, you have to remove its page yourself,
+or it stays in the folder and misses later corrections.
+
 ## The source
 
 A source is the table, a line of `---`, and the text. You can edit both parts.

@@ -90,6 +90,14 @@ test "publish writes every edition" with scenarios {
   })
 }
 
+test "publish leaves a retired edition's page" with scenarios {
+  with_tool(() => {
+    write_file("pages/retired.txt", "Old.")
+    expect run_command("publish page.src --into pages") == CommandResult {}
+    expect read_file("pages/retired.txt") == "Old."
+  })
+}
+
 test "expand and publish never write over the source" with scenarios {
   with_tool(() => {
     write_file("yachts-uk.txt", source_text)
