@@ -79,8 +79,9 @@ The limits:
   `Pay {if country = us}$6{else}£5{end} a year.`, stay shared, and that comes first. They count in
   the order as single sentences do, even if they're repeated, so they can keep a single sentence
   apart. If a single sentence is split like this in one place, it's split alike for all of its
-  editions. A repeated one that's whole in another place stays whole there. A tag between
-  a stop and its `»` counts as put there by hand, even if an earlier version wrote it.
+  editions. A repeated one that's whole in another place stays whole there. A tag between a stop and
+  its `»` counts as put there by hand, even if an earlier version wrote it. To be rid of such tags,
+  `publish` the source and `fold` its pages again.
 - Sentences have to be identical to be shared, and a line break ends one. So copies that are wrapped
   differently share less, and a tag on a sentence's line may count as part of that sentence.
 
@@ -121,6 +122,7 @@ check always passes is only tested.
   Drawn histories of all six commands are compared with a plain list of editions.
 - The rules on what's written once, which are tried on drawn pages and sources through all four
   commands that write a source.
+- Where a sentence ends, as after a German or French quotation.
 - That conditions are short and prefer traits, and aren't nested too deeply to be read.
 - That a source is the old one or the new one after a crash, a power cut or a failing disk. Each of
   the four commands is tried at each file operation, and so is each page that `publish` writes.
