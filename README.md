@@ -81,7 +81,7 @@ The limits:
   apart. If a single sentence is split like this in one place, it's split alike for all of its
   editions. A repeated one that's whole in another place stays whole there. A tag between a stop and
   its `»` counts as put there by hand, even if an earlier version wrote it. To be rid of such tags,
-  `publish` the source and `fold` its pages again.
+  `publish` the source and `fold` its pages again, which also undoes your own splits.
 - Sentences have to be identical to be shared, and a line break ends one. So copies that are wrapped
   differently share less, and a tag on a sentence's line may count as part of that sentence.
 
