@@ -4,16 +4,21 @@
 None.
 
 ## Rules that must always hold
-1. Expanding the source for any edition that I supplied gives back its copy, byte for byte.
+1. Expanding the source for any edition that I supplied gives back its copy, byte for byte,
+   whatever its values are.
 2. A condition selects precisely the editions that contain its passage.
 3. After I retire a title, no branch is left that none of the surviving editions can reach.
 4. Adding or retiring editions never changes the text of the others.
 5. A sentence that no edition repeats, and whose order the editions agree on, is written once,
    however much markup or how many dividers stand around it, and after a German or French quotation
    too, so that one correction reaches them all. Only the parts of a sentence that I've shared by
-   hand come before that.
+   hand come before that. Two sentences are the same if their text and their value tags are.
 6. A command that fails or is interrupted never leaves me with half a source, and no command
    writes over one of its inputs, unless it's the source that I asked it to rewrite.
+7. When I change a value in the source's table, that edition's text changes only where that column's
+   tag stands, and no other edition's text changes. So no condition tests a value column.
+8. `add`, `retire` and `simplify` never turn an earlier edition's value tag into plain text, or its
+   plain text into a tag.
 
 ## Other rules
 - A title can be one edition, or a magazine with several. The `title` column is optional, and an
@@ -45,6 +50,13 @@ None.
   that means different editions as a title and as an edition.
 - An option can't be given twice. For two conditions, join them with `and` or `or` in one `--where`.
 - `add` needs a table with the source's columns, the same one first, and only new names.
+- A value tag has no blanks inside its braces. One that names no value column is refused even where
+  no edition reaches it. A tag whose cell is blank stops every command, even `expand` of another
+  edition, or `retire` of that one.
+- Beside a value, letters and digits are those of any script. A combining mark is neither.
+- For `add`, a newcomer's sentences are cut once its values have been found. An earlier sentence can
+  fit if the newcomer has a value for each of its tags, whatever other cells are blank. An edition
+  that repeats a form counts once, and of two forms in one edition, the earlier in its text is first.
 - Files have to be UTF-8. Cells are trimmed, can't hold line breaks, and are compared by exact
   spelling.
 - An edition's name can't have a slash or begin with a dot or a dash, and two names can't differ
