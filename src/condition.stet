@@ -136,6 +136,10 @@ fn read_clause(edit input: scan.Scanner, roster: Roster) -> Clause {
 
   name = read_word(edit input, "a column's name")
   column = roster.column_named(name) else fail input.error("the table has no column '{name}'")
+  if roster.is_value_column(column) {
+    fail input.error("a condition can't test the value column '{name}'")
+  }
+
   is_unequal = eat_symbol(edit input, "!=")
   if is_unequal or eat_symbol(edit input, "=") {
     value = read_value(edit input, roster, column)

@@ -62,3 +62,14 @@ test "keywords, quotes and braces read back" {
   word = each("and", "not", "end", `"`, `a "b"`, "\{x}", "New Zealand", "a,b")
   expect_round_trip(word, each(word, ""), each(false, true))
 }
+
+test "a condition can't test a value column, however it's written" {
+  editions = roster.parse("$id,$price,$a-b\nuk,£5,x\n")
+  text = each("$price = £5", `"$price" != £9`, "$id = uk or $price in (£5)", "$price not in (£5)")
+  expect parse(text, editions) fails scan.ParseError {
+    message: "a condition can't test the value column '$price'",
+    ..,
+  }
+
+  expect parse("$id = uk and $a-b = x", editions) succeeds
+}

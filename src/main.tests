@@ -495,3 +495,26 @@ test "through any changes, each edition keeps its own traits and text" (steps: S
     }
   })
 }
+
+// ## Values
+
+test "no condition is written on a value column, though it would be the shortest" with scenarios {
+  with_tool(() => {
+    top = "edition,$price\na,£5\nb,£5\nc,£7\nd,£7\n---\n"
+    text = top + `{if edition in (a, b)}You get a bag.{end}`
+    write_file("page.src", text)
+    expect run_command("simplify page.src") == CommandResult { stdout: text }
+  })
+}
+
+test "a condition on a value column is refused, in --where or in a source" with scenarios {
+  with_tool(() => {
+    top = "edition,$price\na,£5\nb,£7\n---\n"
+    write_file("page.src", top + "Hi")
+    expect run_command("retire page.src --where '$price = £5'")
+      == refused("--where: a condition can't test the value column '$price'")
+    write_file("older.src", top + `{if $price = £5}Hi{end}`)
+    expect run_command("expand older.src a")
+      == refused("older.src:5: a condition can't test the value column '$price'")
+  })
+}

@@ -1,5 +1,5 @@
-// The table of editions: a row for each, with its name in the first column and its traits in the
-// others. Other modules refer to an edition by its row, and to a trait by its column.
+// The table of editions: a row for each, with its name in the first column and its traits and
+// values in the others. Other modules refer to an edition by its row, and to a cell by its column.
 import bitset { BitSet }
 import csv
 import unicode
@@ -139,6 +139,17 @@ pub fn Roster.column_named(self, name: Str) -> Size? { @columns.find_where(it =>
 // This column, if there is one, says which magazine an edition belongs to.
 pub fn Roster.title_column(self) -> Size? {
   @columns.find_where(column => column.equals_no_case_ascii("title"))
+}
+
+// A value column holds text for value tags, such as a price. No condition may test one.
+pub fn Roster.is_value_column(self, column: Size) -> Bool {
+  column != name_column and @columns.get(column) is some(heading) and is_value_heading(heading)
+}
+
+fn is_value_heading(heading: [u8]) -> Bool {
+  heading.size > 1
+    and heading[0] == '$'
+    and heading[1..].all(byte => byte.is_letter() or byte.is_digit() or byte == '_')
 }
 
 pub fn Roster.editions_in(self, rows: BitSet) -> List<read Edition> {

@@ -57,3 +57,10 @@ test "a newcomer can't have a name that differs only in case, or one more column
   newcomers = parse(each("edition,x\nb,1\nÉ,2\n", "edition,x,y\nb,1,2\n"))
   expect parse("edition,x\né,1\n").joined(newcomers) fails Clash { .. }
 }
+
+test "a value column comes after the first, and has a $ and then ASCII letters, digits or _" {
+  roster = parse("$id,$price,$A_1,$9,$,$a-b,$é,$a b,price,a$b,$$a\nx,,,,,,,,,,\n")
+  for column in 0..roster.columns.size {
+    expect roster.is_value_column(column) == (1 <= column <= 3)
+  }
+}

@@ -99,6 +99,7 @@ fn likely_parts(wanted: Group, unwanted: Group, roster: Roster) -> List<List<rea
   var parts = List<List<read Edition>>()
   first = wanted.first() else return parts
   for column in 0..roster.columns.size {
+    if roster.is_value_column(column) { continue }
     unwanted_values = values_in(column, unwanted)
     parts.push(wanted.filter(edition => edition.values[column] == first.values[column]))
     parts.push(wanted.filter(edition => not unwanted_values.has(edition.values[column])))
@@ -118,6 +119,7 @@ fn shortest_term(wanted: Group, unwanted: Group, roster: Roster) -> Term {
   for column in 0..roster.columns.size {
     invariant all_pass(best.clauses, wanted) and none_pass(best.clauses, unwanted)
 
+    if roster.is_value_column(column) { continue }
     start = clause_on(column, wanted, unwanted.first_items(1)) else continue
     term = term_from([start], wanted, unwanted, roster)
     if term_cost(term, roster) < term_cost(best, roster) { best = term }
@@ -169,6 +171,7 @@ fn best_clause(wanted: Group, unwanted: Group, roster: Roster) -> Clause {
 
   var best: Clause? = none, best_gain = 0.0
   for column in 0..roster.columns.size {
+    if roster.is_value_column(column) { continue }
     clause = clause_on(column, wanted, unwanted) else continue
     rejected = unwanted.count(edition => not clause.holds(edition))
     gain = F64(rejected) / F64(clause_cost(clause, roster))

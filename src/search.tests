@@ -81,3 +81,21 @@ test "a clause lists only the values that the other clauses leave to it" {
   target = condition.parse("a != 2 and b != 0", editions)
   expect rewritten(target, editions) == target
 }
+
+test "value columns make no difference to a condition" (rows: List<([Value; 4], Bool)>) {
+  var plain = "edition,a,b\nfirst,0,0\n", valued = "edition,$x,a,$y,b\nfirst,0,0,0,0\n"
+  var names = "first"
+  for at, (row, is_wanted) in rows {
+    plain.add("e{at},{row[0]},{row[1]}\n")
+    valued.add("e{at},{row[2]},{row[0]},{row[3]},{row[1]}\n")
+    if is_wanted { names.add(", e{at}") }
+  }
+
+  found = [plain, valued].map(text => {
+    editions = roster.parse(text)
+    target = condition.parse("edition in ({names})", editions)
+    rewritten(target, editions).map(it => it.written(editions))
+  })
+
+  expect found[0] == found[1]
+}
