@@ -37,7 +37,7 @@ pub fn Condition.holds(self, edition: Edition) -> Bool { @terms.any(term => term
 const keywords: List<Text> = ["and", "or", "not", "in"]
 
 // The characters that end a name or a value, unless it's in quotes.
-const delimiters = ascii_set(" \t\r\n=!(),\"\{}")
+pub const delimiters = ascii_set(" \t\r\n=!(),\"\{}")
 
 pub fn Condition.written(self, roster: Roster) -> Text {
   @terms.map(term => term.clauses.map(clause => clause.written(roster)).join(" and ")).join(" or ")

@@ -8,33 +8,33 @@ import ./passage { Passage }
 import ./reader
 import ./roster { Roster, can_join }
 import ./sharing { align_all }
-import ./source { Source, has_no_dead_branch, text_for }
+import ./source { Source, Tagged, has_no_dead_branch, text_for }
 import ./spacing { with_spacing }
+import ./wording
 import ./writer
 
 // `copies` has a text for each row of the roster.
 pub fn fold(roster: Roster, copies: [Text]) -> Text {
   require copies.size == roster.editions.size
-  claim is_faithful(result, roster, copies)
+  claim is_faithful(result, roster, copies.map(text => Tagged { text }))
 
-  compose(align_all([], [], copies), roster, copies)
+  compose([], 0, roster, copies.map(text => Tagged { text }))
 }
 
 // Writes a source again, with new conditions and without the branches that nobody reaches. It
 // starts from the source's passages and not from its copies, to keep what an editor has shared by
 // hand.
 pub fn simplify(source: Source) -> Text {
-  claim is_faithful(result, source.roster, source.copies())
+  claim is_faithful(result, source.roster, source.tagged_copies())
 
-  copies = source.copies()
-  compose(align_all(source.passages(), copies, []), source.roster, copies)
+  compose(source.passages(), source.roster.editions.size, source.roster, source.tagged_copies())
 }
 
 // Returns none if no edition would be left.
 pub fn retire(source: Source, rows: BitSet) -> Text? {
   claim (result is none) == (source.roster.without(rows) is none)
   claim if result is some(written) and source.roster.without(rows) is some(survivors) {
-    is_faithful(written, survivors, survivors.editions.map(edition => source.expand(edition)))
+    is_faithful(written, survivors, survivors.editions.map(edition => source.tagged(edition)))
   }
 
   simplify(Source { roster: try source.roster.without(rows), body: source.body })
@@ -45,43 +45,50 @@ pub fn add(source: Source, newcomers: Roster, copies: [Text]) -> Text {
   require copies.size == newcomers.editions.size
   claim succeeds == can_join(source.roster, newcomers)
   claim if succeeds {
-    is_faithful(result, source.roster.joined(newcomers), source.copies() + copies)
+    is_faithful(
+      result,
+      source.roster.joined(newcomers),
+      source.tagged_copies() + copies.map(text => Tagged { text }),
+    )
   }
 
   roster = source.roster.joined(newcomers)
-  earlier = source.copies()
-  compose(align_all(source.passages(), earlier, copies), roster, earlier + copies)
+  all_copies = source.tagged_copies() + copies.map(text => Tagged { text })
+  compose(source.passages(), source.roster.editions.size, roster, all_copies)
 }
 
-// Every source is made here, and is read back and checked before anyone gets it.
-fn compose(take alignment: List<Passage>, roster: Roster, copies: [Text]) -> Text {
+// Every source is made here, and is read back and checked before anyone gets it. `given` has the
+// passages of an earlier source, whose editions are the first `earlier_count` of the roster.
+fn compose(given: [Passage], earlier_count: Size, roster: Roster, copies: [Tagged]) -> Text {
   claim is_faithful(result, roster, copies)
 
-  passages = with_spacing(arrange(alignment, copies.size), copies)
+  wordings = List.filled_by(copies.size, row => wording.of_copy(copies[row], roster.editions[row]))
+  alignment = align_all(given, wordings[..earlier_count], wordings[earlier_count..])
+  passages = with_spacing(arrange(alignment, copies.size), wordings)
   written = writer.write(Source { roster, body: nest(passages, roster) })
   if not is_faithful(written, roster, copies) { panic("the new source failed its check") }
   written
 }
 
-// Returns true if `written` is a source for just these editions, which gives each its copy and has
-// no branch that none of them reaches.
-fn is_faithful(written: Str, roster: Roster, copies: [Text]) -> Bool {
+// Returns true if `written` is a source for just these editions, which gives each its copy with
+// just these value tags, and has no branch that none of them reaches.
+fn is_faithful(written: Str, roster: Roster, copies: [Tagged]) -> Bool {
   claim if result {
     reader.parse(written) returns source
       and source.roster == roster
       and has_no_dead_branch(source.body, roster.editions)
       and every row, edition in roster.editions {
-        text_for(source.body, edition) == copies[row].bytes
+        text_for(source.body, edition) == copies[row].text.bytes
       }
   }
 
   // This one doesn't go through the reader, or through what a test means to the code.
   claim if result {
     every row, edition in roster.editions {
-      meaning_of(written, row_of(edition, roster)) == copies[row].bytes
+      meaning_of(written, row_of(edition, roster)) == copies[row].text.bytes
     }
   }
 
   source = reader.parse(written) catch _ { return false }
-  source.roster == roster and source.copies() == copies and source.uses_every_branch()
+  source.roster == roster and source.tagged_copies() == copies and source.uses_every_branch()
 }

@@ -5,7 +5,7 @@ const header = "edition,country\na,uk\nb,us\nc,ie\n---\n"
 
 test "the check refuses a wrong text, a wrong table and a branch that nobody reaches" {
   editions = reader.parse(header).roster
-  copies: List<Text> = ["A", "B", "B"]
+  copies = ["A", "B", "B"].map(text => Tagged { text })
   expect is_faithful(header + `{if country = uk}A{else}B{end}`, editions, copies)
   expect not is_faithful(header + `{if country = us}A{else}B{end}`, editions, copies)
   expect not is_faithful(header + `{if country = uk}A{else}B`, editions, copies)
@@ -439,4 +439,43 @@ test "a mark that closes no quotation begins the next sentence" {
     == page(`Subscribe today. {if country = uk}» Read more{else}Call us.{end}`)
   expect folded_for(["cn", "sg"], ["欢迎订阅。“很好。”\n", "欢迎订阅。谢谢。\n"])
     == page(`欢迎订阅。{if country = cn}“很好。”{else}谢谢。{end}`)
+}
+
+// ## Value tags
+
+test "the check refuses a value tag that's lost, new, moved or for another column" {
+  top = "edition,$a,$b\nuk,5,5\n---\n"
+  before = reader.parse(top + `{$a} 5`)
+  expect is_faithful(top + `{$a} 5`, before.roster, before.tagged_copies())
+  other = each("5 5", `{$a} {$a}`, `5 {$a}`, `{$b} 5`)
+  expect not is_faithful(top + other, before.roster, before.tagged_copies())
+}
+
+test "simplifying joins sentences whose text and tags are the same" {
+  top = "edition,$price\na,£5\nb,£5\nc,£7\nd,£7\n---\n"
+  body = page(`{if edition in (a, b)}/Pay {$price}./You get a bag./{else}/Pay {$price}./{end}`)
+  expect simplify(reader.parse(top + body))
+    == top + page(`Pay {$price}./{if edition in (a, b)}/You get a bag./{end}`)
+}
+
+const priced = "edition,country,$price\na,uk,£5\nb,us,$6\n---\n"
+
+test "a value tag doesn't split its sentence, and may be in a part that's shared by hand" {
+  body = each(
+    `{if country = uk}Pay {$price} today.{else}Pay {$price} now.{end}`,
+    `Pay {$price} {if country = uk}by cheque{else}by check{end} or {$price} by card.`,
+    `{if country = uk}Pay £5.{else}Pay {$price}.{end}`,
+  )
+  expect simplify(reader.parse(priced + body)) == priced + body
+}
+
+test "retiring keeps the tags and the plain text of the last edition" {
+  top = "edition,title,country,$name,$price\ngarden-uk,garden,uk,Garden,£5\n"
+  others = "garden-ie,garden,ie,Garden,€6\nyachts-uk,yachts,uk,Yachts,£7\n"
+  body = page(
+    `{$name}/Get {if title = garden}{$name}{else}our tide tables{end} for {$price}./`
+      + `{if country = uk}/Postage is £5./{else}/Postage is {$price}./{end}`
+  )
+  expect retire(reader.parse(top + others + "---\n" + body), BitSet.of([1, 2]))
+    == top + "---\n" + page(`{$name}/Get {$name} for {$price}./Postage is £5.`)
 }

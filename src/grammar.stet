@@ -137,8 +137,8 @@ pub spec fn list_at(text: [u8], cell: [u8]) -> Verdict {
 // ## Tags and text
 
 // `{if …}` opens a choice and begins its first branch. A branch says whether the edition meets its
-// condition, and every edition meets `{else}`.
-pub spec type Piece = byte(u8) | opening | branch(Bool) | closing
+// condition, and every edition meets `{else}`. A value tag has its column, and the edition's cell.
+pub spec type Piece = byte(u8) | value(Int?, [u8]) | opening | branch(Bool) | closing
 
 pub spec data TagRead { pieces: [Piece], rest: [u8] }
 
@@ -148,6 +148,13 @@ pub spec fn tag_at(text: [u8], row: Row) -> TagRead {
 
   if text.first() == '}' {
     TagRead { pieces: [], rest: text[1..] }
+  } else if text.first() == '$' {
+    heading = bare_word(text)
+    column = row.headings.find_where(it => it.bytes == heading)
+    TagRead {
+      pieces: [:value(column, cell_under(heading, row))],
+      rest: text[min(heading.size + 1, text.size)..],
+    }
   } else if after_keyword("if", text) is some(rest) {
     closed([:opening, :branch(condition_at(rest, row).holds)], condition_at(rest, row).rest)
   } else if after_keyword("elif", text) is some(rest) {
@@ -181,11 +188,11 @@ pub spec fn after_line_end(text: [u8]) -> [u8]? {
   if rest.is_empty() { rest } else if rest[0] == '\n' { rest[1..] } else { none }
 }
 
-// Reads a whole line, if it has one tag and otherwise only padding.
+// Reads a whole line, if it has one tag and otherwise only padding. A value tag counts as text.
 pub spec fn lone_tag_at(line: [u8], row: Row) -> TagRead? {
   claim if result is some(tag) { tag.rest.size < line.size }
 
-  if not begins_with_tag(after_padding(line)) { return none }
+  if not begins_with_tag(after_padding(line)) or after_padding(line).get(1) == '$' { return none }
   tag = tag_at(after_padding(line)[1..], row)
   TagRead { pieces: tag.pieces, rest: try after_line_end(tag.rest) }
 }
@@ -228,7 +235,11 @@ pub spec fn mode_after(piece: Piece, mode: Mode) -> Mode {
 pub spec fn kept_bytes(pieces: [Piece], mode: Mode) -> [u8] {
   first = pieces.first() else return []
   later = kept_bytes(pieces[1..], mode_after(first, mode))
-  if mode is :keeping and first is :byte(byte) { [byte] + later } else { later }
+  match (mode, first) {
+    (:keeping, :byte(byte)) => [byte] + later
+    (:keeping, :value(_, cell)) => cell + later
+    else => later
+  }
 }
 
 // ## A whole source

@@ -5,6 +5,7 @@ import ./passage { Passage, text_in }
 import ./roster { Roster }
 import ./search
 import ./source { Branch, Node, text_for }
+import ./wording
 
 // The reader refuses choices that are nested much deeper than this.
 const max_levels = 4000
@@ -37,7 +38,7 @@ fn nodes_for(passages: [read Passage], readers: BitSet, roster: Roster, levels: 
     }
 
     if passages[at].editions.has_all(readers) {
-      nodes.push(:text(passages[at].text))
+      nodes.append(wording.nodes_of(passages[at].text))
       at += 1
     } else {
       (size, groups) = plan_choice(passages[at..], readers, levels > 1)

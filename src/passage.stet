@@ -1,8 +1,9 @@
 // The flat form of a text: a list of passages, each of which knows the editions that contain it.
 import bitset { BitSet }
 
-// `editions` holds rows of the roster. While an alignment is mended, passages with the same `tie`
-// are to be written as one, and those with no tie give way to them.
+// `text` is a wording, which may have value tags. `editions` holds rows of the roster. While an
+// alignment is mended, passages with the same `tie` are to be written as one, and those with no tie
+// give way to them.
 pub data Passage { text: Text, editions: BitSet, tie: Size? = none }
 
 // Returns true if some edition has the passage, and all that do are in a roster of this size.

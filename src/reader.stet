@@ -8,12 +8,13 @@ import ./grammar {
   meaning_of, mode_after, pieces_of, tag_at,
 }
 import ./roster { Edition, Mistake, Roster }
-import ./source { Branch, Node, Source, text_for }
+import ./source { Branch, Node, Source, cell_of, text_for }
 
-// A line that has one tag, and otherwise only these, adds nothing to the text.
+// A line that has one tag, and otherwise only these, adds nothing to the text. That doesn't go for
+// a value tag.
 pub const line_padding = ascii_set(" \t\r")
 
-type TagKind = opening(Condition) | alternative(Condition?) | closing | empty
+type TagKind = opening(Condition) | alternative(Condition?) | closing | empty | value(Size)
 
 // `offset` is where the tag begins.
 data Tag { kind: TagKind, offset: Size }
@@ -60,6 +61,7 @@ pub fn parse(text: Str) -> Source {
 spec fn pieces_for(nodes: [Node], edition: Edition) -> [Piece] {
   nodes.flat_map(node => match node {
     :text(text) => plain(text)
+    :value(column) => [Piece.value(column, cell_of(edition, column))]
     :choice(branches) => [Piece.opening]
       + branches.flat_map(
         branch => [Piece.branch(branch.accepts(edition))] + pieces_for(branch.body, edition)
@@ -115,6 +117,11 @@ fn read_body(
     (text, next) = read_text_and_tag(edit input, edit starts_line, roster)
     if not text.is_empty() { nodes.push(:text(text)) }
     tag = next else return (nodes, none)
+    if tag.kind is :value(column) {
+      nodes.push(:value(column))
+      continue
+    }
+
     :opening(first) = tag.kind else return (nodes, tag)
 
     var branches = List<Branch>(), condition: Condition? = first
@@ -189,7 +196,8 @@ fn read_text_and_tag(
     indent = indent_start(run)
     is_first_on_line = if indent == 0 { starts_line } else { run[indent - 1] == '\n' }
     tag = read_tag(edit input, roster)
-    starts_line = is_first_on_line and eat_rest_of_blank_line(edit input)
+    starts_line =
+      is_first_on_line and tag.kind is not :value(_) and eat_rest_of_blank_line(edit input)
     kept = if starts_line { run[..indent] } else { run }
     prove every edition in roster.editions {
       pieces_of(before, was_at_start, row_of(edition, roster))
@@ -239,6 +247,14 @@ fn read_tag(edit input: scan.Scanner, roster: Roster) -> Tag {
   offset = input.offset()
   _ = input.eat("\{")
   if input.eat("}") { return Tag { kind: :empty, offset } }
+  if input.rest.starts_with("$") {
+    heading = input.eat_until_one_of(condition.delimiters)
+    column = roster.value_column_named(heading)
+      else fail input.error("the table has no value column '{heading}'")
+
+    if not input.eat("}") { fail input.error("expected '}' right after '{heading}'") }
+    return Tag { kind: :value(column), offset }
+  }
 
   kind: TagKind = if eat_keyword(edit input, "if") {
     :opening(condition.read_from(edit input, roster))

@@ -55,3 +55,19 @@ test "a damaged source is read or refused, with no panic" (position: u16, new_by
   text = input.utf8() else return
   _ = mistake_in(text)
 }
+
+const valued =
+  "$id,format,$name,$phone\na,print,Garden,0800\nb,digital,\"\{end}, \{$name}\",\n---\n"
+
+test "a value tag gives an edition its cell unaltered, and keeps its line" {
+  source = parse(valued + "  \{$name} \r\n\{$name}\{if format = print}\n\{\{$name}\{$name}\{end}")
+  expect source.copies()
+    == ["  Garden \r\nGarden\n\{$name}Garden", "  \{end}, \{$name} \r\n\{end}, \{$name}"]
+}
+
+test "a value tag has to name a value column, even where no edition reaches it" {
+  heading = each("$price", "$Name", "$id", "$", "$name-s")
+  expect mistake_in(valued + "\{if format = print}\{if format != print}\n\{{heading}}\{end}\{end}")
+    == "6: the table has no value column '{heading}'"
+  expect mistake_in(valued + `{$name }`) == "5: expected '}' right after '$name'"
+}

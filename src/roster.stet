@@ -146,6 +146,11 @@ pub fn Roster.is_value_column(self, column: Size) -> Bool {
   column != name_column and @columns.get(column) is some(heading) and is_value_heading(heading)
 }
 
+pub fn Roster.value_column_named(self, heading: Str) -> Size? {
+  column = try @column_named(heading)
+  if @is_value_column(column) { column } else { none }
+}
+
 fn is_value_heading(heading: [u8]) -> Bool {
   heading.size > 1
     and heading[0] == '$'

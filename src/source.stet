@@ -3,11 +3,13 @@ import bitset { BitSet }
 import ./condition { Condition }
 import ./passage { Passage }
 import ./roster { Edition, Roster }
+import ./wording
 
 pub data Source { roster: Roster, body: List<Node> }
 
-// Of a choice's branches, an edition gets the first one that accepts it, if any does.
-pub type Node = text(Text) | choice(List<Branch>)
+// Of a choice's branches, an edition gets the first one that accepts it, if any does. A value tag
+// gives it its cell in that column.
+pub type Node = text(Text) | value(Size) | choice(List<Branch>)
 
 // An `else` branch has no condition.
 pub data Branch { condition: Condition?, body: List<Node> }
@@ -20,6 +22,7 @@ pub fn Branch.accepts(self, edition: Edition) -> Bool {
 pub spec fn text_for(nodes: [Node], edition: Edition) -> [u8] {
   nodes.flat_map(node => match node {
     :text(text) => text.bytes
+    :value(column) => cell_of(edition, column)
     :choice(branches) => if branches.find_where(branch => branch.accepts(edition)) is some(at) {
       text_for(branches[at].body, edition)
     } else {
@@ -28,12 +31,29 @@ pub spec fn text_for(nodes: [Node], edition: Edition) -> [u8] {
   })
 }
 
+pub spec fn cell_of(edition: Edition, column: Int) -> [u8] {
+  if edition.values.get(column) is some(cell) { cell.bytes } else { [] }
+}
+
+// An edition's text, and the value tags that stand for parts of it, in order.
+pub data Tagged { text: Text, tags: List<ValueTag> = [] }
+
+// `offset` is where the edition's value begins in its text.
+pub data ValueTag { offset: Size, column: Size }
+
 pub fn Source.expand(self, edition: Edition) -> Text {
   claim result.bytes == text_for(@body, edition)
 
-  var text = ""
-  add_expansion(edit text, @body, edition)
-  text
+  expansion = @tagged(edition)
+  take expansion.text
+}
+
+pub fn Source.tagged(self, edition: Edition) -> Tagged {
+  claim result.text.bytes == text_for(@body, edition)
+
+  var tagged = Tagged { text: "" }
+  add_expansion(edit tagged, @body, edition)
+  tagged
 }
 
 // Returns each edition's text, in the roster's order.
@@ -44,12 +64,25 @@ pub fn Source.copies(self) -> List<Text> {
   @roster.editions.map(edition => @expand(edition))
 }
 
-fn add_expansion(edit out: Text, nodes: [Node], edition: Edition) {
-  claim out.bytes == (old out).bytes + text_for(nodes, edition)
+pub fn Source.tagged_copies(self) -> List<Tagged> {
+  claim result.size == @roster.editions.size
+  claim every row, edition in @roster.editions {
+    result[row].text.bytes == text_for(@body, edition)
+  }
+
+  @roster.editions.map(edition => @tagged(edition))
+}
+
+fn add_expansion(edit out: Tagged, nodes: [Node], edition: Edition) {
+  claim out.text.bytes == (old out).text.bytes + text_for(nodes, edition)
 
   for node in nodes {
     match node {
-      :text(text) => out.add(text)
+      :text(text) => out.text.add(text)
+      :value(column) => {
+        out.tags.push(ValueTag { offset: out.text.size, column })
+        out.text.add(edition.values[column])
+      }
       :choice(branches) => if branches.find_where(branch => branch.accepts(edition)) is some(at) {
         add_expansion(edit out, branches[at].body, edition)
       }
@@ -122,7 +155,8 @@ proof fn split_readers(branches: [Branch], at: Int, readers: [read Edition]) {
   if not readers.is_empty() { split_readers(branches, at, readers[..readers.size - 1]) }
 }
 
-// Returns each text that some edition reaches, with the editions that do.
+// Returns each wording that some edition reaches, with the editions that do. A value tag doesn't
+// end one, or it would count as a split made by hand.
 pub fn Source.passages(self) -> List<Passage> {
   var passages = List<Passage>()
   add_passages(edit passages, @body, @roster.all_rows(), @roster)
@@ -130,9 +164,14 @@ pub fn Source.passages(self) -> List<Passage> {
 }
 
 fn add_passages(edit out: List<Passage>, nodes: [Node], readers: BitSet, roster: Roster) {
-  for node in nodes {
+  for at, node in nodes {
+    if node is not :choice(_) and (at == 0 or nodes[at - 1] is :choice(_)) {
+      out.push(Passage { text: "", editions: readers })
+    }
+
     match node {
-      :text(text) => out.push(Passage { text, editions: readers })
+      :text(text) => out[out.size - 1].text.add(wording.of_text(text))
+      :value(column) => out[out.size - 1].text.add(wording.of_tag(column))
       :choice(branches) => {
         var others = copy readers
         for branch in branches {

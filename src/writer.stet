@@ -20,6 +20,10 @@ fn Page.add_nodes(edit self, nodes: [Node], roster: Roster, depth: Size) {
   for node in nodes {
     match node {
       :text(text) => @add_text(text)
+      :value(column) => {
+        @text.add("\{{roster.columns[column]}}")
+        @line = :mixed
+      }
       :choice(branches) => {
         for at, branch in branches {
           @add_tag(opening_words(branch, at == 0, roster), depth, ends_line(branch.body))
@@ -42,6 +46,7 @@ fn ends_line(nodes: [Node]) -> Bool {
   last = nodes.last() else return false
   match last {
     :text(text) => text.ends_with("\n")
+    :value(_) => false
     :choice(branches) => branches.all(branch => ends_line(branch.body))
   }
 }

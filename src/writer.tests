@@ -1,6 +1,6 @@
 import ./condition
 
-const header = "edition,country\na,uk\nb,us\nc,ie\n---\n"
+const header = "edition,country,$price\na,uk,£5\nb,us,$6\nc,ie,€5\n---\n"
 
 test "a source in the usual layout is written as it was read" {
   body = """
@@ -31,16 +31,21 @@ table Piece | text: Str {
   cr        | "\r"
   open      | "\{"
   close     | "}"
+  dollar    | "$"
   tag       | "\{end}"
 }
 
-type Sketch = text(List<Piece>) | choice(List<Sketch>, List<Sketch>?)
+type Sketch = text(List<Piece>) | value | choice(List<Sketch>, List<Sketch>?)
 
 fn nodes_of(sketches: [Sketch], is_uk: condition.Condition) -> List<Node> {
   var nodes = List<Node>(), text = ""
   for sketch in sketches {
     match sketch {
       :text(pieces) => for piece in pieces { text.add(piece.text) }
+      :value => {
+        if not text.is_empty() { nodes.push(:text(replace(edit text, ""))) }
+        nodes.push(:value(2))
+      }
       :choice(first, second) => {
         if not text.is_empty() { nodes.push(:text(replace(edit text, ""))) }
         var branches: List<Branch> = [Branch { condition: is_uk, body: nodes_of(first, is_uk) }]
@@ -67,7 +72,7 @@ test "any two pieces before, inside and after a choice read back the same" {
   roster = reader.parse(header).roster
   is_uk = condition.parse("country = uk", roster)
   pieces: List<Piece> = [:word, :space, :newline, :open]
-  var texts: List<Sketch> = [:text([])]
+  var texts: List<Sketch> = [:text([]), :value]
   for first in pieces {
     texts.push(:text([first]))
     for second in pieces { texts.push(:text([first, second])) }

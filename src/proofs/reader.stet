@@ -8,6 +8,7 @@ spec fn tag_pieces(kind: TagKind, edition: Edition) -> [Piece] {
     :alternative(none) => [:branch(true)]
     :closing => [:closing]
     :empty => []
+    :value(column) => [:value(column, cell_of(edition, column))]
   }
 }
 
@@ -70,7 +71,7 @@ proof fn run_before_tag(run: [u8], indent: Int, starts_line: Bool, rest: [u8], r
   spec tag = tag_at(rest[1..], row)
   spec is_first = if indent == 0 { starts_line } else { run[indent - 1] == '\n' }
   claim pieces_of(run + rest, starts_line, row)
-    == if is_first and after_line_end(tag.rest) is some(next) {
+    == if is_first and rest.get(1) != '$' and after_line_end(tag.rest) is some(next) {
       plain(run[..indent]) + tag.pieces + pieces_of(next, true, row)
     } else {
       plain(run) + tag.pieces + pieces_of(tag.rest, false, row)
@@ -120,6 +121,7 @@ proof fn keeps_nodes(nodes: [Node], edition: Edition, later: [Piece], mode: Mode
     prove text_for(nodes, edition) == text_for([node], edition) + text_for(nodes[1..], edition)
     match node {
       :text(text) => keeps_plain(text, others, mode)
+      :value(_) => {}
       :choice(branches) => {
         spec inside = branch_pieces(branches, edition) + [Piece.closing] + others
         prove pieces_for(nodes, edition) + later == [Piece.opening] + inside
