@@ -518,3 +518,40 @@ test "a condition on a value column is refused, in --where or in a source" with 
       == refused("older.src:5: a condition can't test the value column '$price'")
   })
 }
+
+test "expand fills in an edition's values" with scenarios {
+  with_tool(() => {
+    write_file(
+      "page.src",
+      """
+        edition,format,$name,$price,$phone
+        paper,print,Garden,£48,0800 111 222
+        web,digital,\{end} & \{$price},"$1,200",
+        ---
+          \{$name}
+        \{if format = print}
+        Call \{$phone}.
+        \{end}
+        Pay \{$price}, not \{\{$price}.
+
+        """,
+    )
+    expect run_command("expand page.src web")
+      == CommandResult { stdout: "  \{end} & \{$price}\nPay $1,200, not \{$price}.\n" }
+  })
+}
+
+test "every command refuses a source in which an edition reaches a blank value" with scenarios {
+  command = each(
+    "expand page.src uk",
+    "publish page.src --into pages",
+    "simplify page.src",
+    "retire page.src ie",
+    "add page.src new.csv copies",
+  )
+  with_tool(() => {
+    write_file("page.src", "edition,$phone\nuk,0800 111 222\nie,\n---\nCall \{$phone} for help.\n")
+    expect run_command(command)
+      == refused("page.src:5: 'ie' reaches this tag, but its $phone is blank")
+  })
+}

@@ -8,7 +8,7 @@ import ./grammar {
   meaning_of, mode_after, pieces_of, tag_at,
 }
 import ./roster { Edition, Mistake, Roster }
-import ./source { Branch, Node, Source, cell_of, text_for }
+import ./source { Branch, Node, Source, cell_of, meets, text_for }
 
 // A line that has one tag, and otherwise only these, adds nothing to the text. That doesn't go for
 // a value tag.
@@ -37,7 +37,7 @@ pub fn parse(text: Str) -> Source {
 
   var input = scan.new(text), starts_line = true
   roster = roster.parse(read_table(edit input))
-  (body, stray) = read_body(edit input, edit starts_line, roster) catch e {
+  (body, stray) = read_body(edit input, edit starts_line, roster, with_blanks(roster)) catch e {
     match e {
       scan.ParseError(error) => fail Mistake { line: error.line, message: error.message }
       TooDeep(_) => fail mistake_at(text, input.offset(), "the conditions are nested too deeply")
@@ -72,6 +72,13 @@ spec fn pieces_for(nodes: [Node], edition: Edition) -> [Piece] {
 
 spec fn plain(text: [u8]) -> [Piece] { text.map(byte => Piece.byte(byte)) }
 
+// Returns the editions that have a blank cell in some value column.
+fn with_blanks(roster: Roster) -> List<read Edition> {
+  columns = roster.value_columns()
+  rows = roster.rows_where(edition => columns.any(column => edition.values[column].is_empty()))
+  roster.editions_in(rows)
+}
+
 fn mistake_at(text: Str, offset: Size, message: Str) -> Mistake {
   Mistake { line: scan.position(text, offset).line, message }
 }
@@ -92,10 +99,12 @@ fn read_table(edit input: scan.Scanner) -> Text {
 }
 
 // Reads up to the tag that ends this body, and returns that too, or none at the end of the text.
+// `readers` are the editions with a blank value that reach this body.
 fn read_body(
   edit input: scan.Scanner,
   edit starts_line: Bool,
   roster: Roster,
+  readers: [read Edition],
 ) -> (List<Node>, Tag?) {
   max_depth 4096
   claim if succeeds and result.1 is some(tag) { tag.kind is :alternative(_) | :closing }
@@ -118,13 +127,18 @@ fn read_body(
     if not text.is_empty() { nodes.push(:text(text)) }
     tag = next else return (nodes, none)
     if tag.kind is :value(column) {
+      if readers.first_where(it => it.values[column].is_empty()) is some(edition) {
+        message = "'{edition.name()}' reaches this tag, but its {roster.columns[column]} is blank"
+        fail input.error_at(tag.offset, message)
+      }
+
       nodes.push(:value(column))
       continue
     }
 
     :opening(first) = tag.kind else return (nodes, tag)
 
-    var branches = List<Branch>(), condition: Condition? = first
+    var branches = List<Branch>(), condition: Condition? = first, others = copy readers
     loop {
       invariant every edition in roster.editions {
         pieces_of(old input.rest, old starts_line, row_of(edition, roster))
@@ -135,7 +149,9 @@ fn read_body(
             + pieces_of(input.rest, starts_line, row_of(edition, roster))
       }
 
-      (body, ending) = read_body(edit input, edit starts_line, roster)
+      takers = others.filter(edition => meets(edition, condition))
+      others.retain(edition => not meets(edition, condition))
+      (body, ending) = read_body(edit input, edit starts_line, roster, takers)
       end = ending else fail input.error_at(tag.offset, "this \{if} has no \{end}")
       branches.push(Branch { condition, body })
       :alternative(following) = end.kind else break

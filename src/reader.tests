@@ -71,3 +71,24 @@ test "a value tag has to name a value column, even where no edition reaches it" 
     == "6: the table has no value column '{heading}'"
   expect mistake_in(valued + `{$name }`) == "5: expected '}' right after '$name'"
 }
+
+test "a tag whose cell is blank is refused just if that edition reaches it" {
+  for body in [
+    `{$phone}`,
+    `{if format = digital}{$phone}{end}`,
+    `{if format = print}{elif $id = b}{$phone}{end}`,
+    `{if format = print}{else}{if $id = a}{else}{$phone}{end}{end}`,
+    `{if format = digital}{end}{$phone}`,
+  ] {
+    expect mistake_in(valued + "\n{body}\n") == "6: 'b' reaches this tag, but its $phone is blank"
+  }
+
+  for body in [
+    `{$name}`,
+    `{if format = print}{$phone}{end}`,
+    `{if format = digital}{elif $id in (a, b)}{$phone}{else}{$phone}{end}`,
+    `{if format = print}{if $id = b}{$phone}{end}{end}`,
+  ] {
+    expect mistake_in(valued + body) == "none"
+  }
+}

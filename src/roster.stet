@@ -151,6 +151,10 @@ pub fn Roster.value_column_named(self, heading: Str) -> Size? {
   if @is_value_column(column) { column } else { none }
 }
 
+pub fn Roster.value_columns(self) -> List<Size> {
+  List.filled_by(@columns.size, column => Size(column)).filter(column => @is_value_column(column))
+}
+
 fn is_value_heading(heading: [u8]) -> Bool {
   heading.size > 1
     and heading[0] == '$'
@@ -158,6 +162,7 @@ fn is_value_heading(heading: [u8]) -> Bool {
 }
 
 pub fn Roster.editions_in(self, rows: BitSet) -> List<read Edition> {
+  from self
   claim every row, edition in @editions {
     if rows.has(row) { result.has(edition) }
   }

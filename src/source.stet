@@ -14,8 +14,10 @@ pub type Node = text(Text) | value(Size) | choice(List<Branch>)
 // An `else` branch has no condition.
 pub data Branch { condition: Condition?, body: List<Node> }
 
-pub fn Branch.accepts(self, edition: Edition) -> Bool {
-  if @condition is some(condition) { condition.holds(edition) } else { true }
+pub fn Branch.accepts(self, edition: Edition) -> Bool { meets(edition, @condition) }
+
+pub fn meets(edition: Edition, condition: Condition?) -> Bool {
+  if condition is some(tested) { tested.holds(edition) } else { true }
 }
 
 // What these nodes mean for an edition.
