@@ -10,15 +10,17 @@ import ./roster { Roster, can_join }
 import ./sharing { align_all }
 import ./source { Source, Tagged, has_no_dead_branch, text_for }
 import ./spacing { with_spacing }
+import ./values
 import ./wording
 import ./writer
 
 // `copies` has a text for each row of the roster.
 pub fn fold(roster: Roster, copies: [Text]) -> Text {
   require copies.size == roster.editions.size
-  claim is_faithful(result, roster, copies.map(text => Tagged { text }))
+  claim is_faithful(result, roster, values.found_in(roster, copies))
+  claim reader.parse(result) returns source and source.copies() == copies
 
-  compose([], 0, roster, copies.map(text => Tagged { text }))
+  compose([], 0, roster, values.found_in(roster, copies))
 }
 
 // Writes a source again, with new conditions and without the branches that nobody reaches. It

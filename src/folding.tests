@@ -479,3 +479,72 @@ test "retiring keeps the tags and the plain text of the last edition" {
   expect retire(reader.parse(top + others + "---\n" + body), BitSet.of([1, 2]))
     == top + "---\n" + page(`{$name}/Get {$name} for {$price}./Postage is £5.`)
 }
+
+fn folded_under(top: Str, copies: [Text]) -> Text {
+  fold(roster.parse(top), copies).trim_prefix(top + "---\n")
+}
+
+test "sentences that differ only in their values are written once" {
+  top = page(
+    "edition,title,country,$name,$price,$phone/"
+      + "garden-uk,garden,uk,Garden Monthly,£48,0800 111 222/"
+      + "garden-ie,garden,ie,Garden Monthly,€55,1800 333 444/"
+      + "which-uk,which,uk,Which? Gardening,£54,0800 111 222/"
+      + "which-ie,which,ie,Which? Gardening,€60,"
+  )
+  expect folded_under(top, [
+    page(
+      "Garden Monthly/Get Garden Monthly for £48. Cancel at any time. Call 0800 111 222 for help."
+    ),
+    page(
+      "Garden Monthly/Get Garden Monthly for €55. Cancel at any time. Call 1800 333 444 for help."
+    ),
+    page(
+      "Which? Gardening/Get Which? Gardening for £54. Cancel at any time. Call 0800 111 222 for help."
+    ),
+    page("Which? Gardening/Get Which? Gardening for €60. Cancel at any time."),
+  ])
+    == page(
+      `{$name}/Get {$name} for {$price}. Cancel at any time.`
+        + `{if country = uk or title = garden} Call {$phone} for help.{end}`
+    )
+}
+
+test "values are found in sentences that nobody shares" {
+  top = page("edition,$name,$app,$price,$renewal,$issues/uk,Garden,Garden Plus,£4,£4,12")
+  text = page(
+    "Garden, for Gardeners: read Garden Plus or MyGarden./Pay £4, not £48 or £4.99. Renew at £4./"
+      + `Get 12 issues, 112 pages and 3,12 kg. Keep {$price} and garden.`
+  )
+  expect folded_under(top, [text]) == page(
+    `{$name}, for Gardeners: read {$app} or MyGarden./`
+      + `Pay {$price}, not £48 or £4.99. Renew at {$price}./`
+      + `Get {$issues} issues, 112 pages and 3,12 kg. Keep {{$price} and garden.`
+  )
+}
+
+test "a coincidence stays plain, and is written once" {
+  top = page(
+    "edition,title,$name,$price/garden,garden,Garden Monthly,£5/"
+      + "which,which,Which? Gardening,£5/yachts,yachts,Yachts,£7"
+  )
+  common = "Postage is £5./Also try Garden Monthly./We own Which? Gardening too."
+  expect folded_under(top, [
+    page("Get Garden Monthly for £5./{common}/A gift costs £5 with Garden Monthly."),
+    page("Get Which? Gardening for £5./{common}/A gift costs £5 with Which? Gardening."),
+    page("Get Yachts for £7./{common}"),
+  ])
+    == page(
+      `Get {$name} for {$price}./`
+        + common
+        + `/{if title != yachts}/A gift costs {$price} with {$name}./{end}`
+    )
+}
+
+test "a sentence may end before a value that begins with a small letter, but not at its stop" {
+  top = page("edition,$name/a,iGarden/b,Hello!")
+  expect folded_under(top, ["Hi. iGarden is here.", "Yes. Hello! is here."])
+    == `{if edition = a}Hi.{else}Yes.{end} {$name} is here.`
+  expect folded_under(top, ["Read iGarden. Buy it.", "Read Hello! Buy it."])
+    == `{if edition = a}Read {$name}. Buy it.{else}Read {$name} Buy it.{end}`
+}
