@@ -2,13 +2,14 @@
 import bitset { BitSet }
 import ./arrange { arrange }
 import ./condition { row_of }
+import ./forms
 import ./grammar { meaning_of }
 import ./nest { nest }
 import ./passage { Passage }
 import ./reader
 import ./roster { Roster, can_join }
 import ./sharing { align_all }
-import ./source { Source, Tagged, has_no_dead_branch, text_for }
+import ./source { Source, Tagged, expansion_of, has_no_dead_branch, text_for }
 import ./spacing { with_spacing }
 import ./values
 import ./wording
@@ -36,7 +37,11 @@ pub fn simplify(source: Source) -> Text {
 pub fn retire(source: Source, rows: BitSet) -> Text? {
   claim (result is none) == (source.roster.without(rows) is none)
   claim if result is some(written) and source.roster.without(rows) is some(survivors) {
-    is_faithful(written, survivors, survivors.editions.map(edition => source.tagged(edition)))
+    is_faithful(
+      written,
+      survivors,
+      survivors.editions.map(edition => expansion_of(source.body, edition)),
+    )
   }
 
   simplify(Source { roster: try source.roster.without(rows), body: source.body })
@@ -47,16 +52,18 @@ pub fn add(source: Source, newcomers: Roster, copies: [Text]) -> Text {
   require copies.size == newcomers.editions.size
   claim succeeds == can_join(source.roster, newcomers)
   claim if succeeds {
-    is_faithful(
-      result,
-      source.roster.joined(newcomers),
-      source.tagged_copies() + copies.map(text => Tagged { text }),
-    )
+    (joined, before) = (source.roster.joined(newcomers), source.tagged_copies())
+    is_faithful(result, joined, before + forms.for_newcomers(joined, before, copies))
+  }
+
+  claim if succeeds {
+    reader.parse(result) returns after and after.copies() == source.copies() + copies
   }
 
   roster = source.roster.joined(newcomers)
-  all_copies = source.tagged_copies() + copies.map(text => Tagged { text })
-  compose(source.passages(), source.roster.editions.size, roster, all_copies)
+  earlier = source.tagged_copies()
+  added = forms.for_newcomers(roster, earlier, copies)
+  compose(source.passages(), earlier.size, roster, earlier + added)
 }
 
 // Every source is made here, and is read back and checked before anyone gets it. `given` has the

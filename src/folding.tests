@@ -548,3 +548,22 @@ test "a sentence may end before a value that begins with a small letter, but not
   expect folded_under(top, ["Read iGarden. Buy it.", "Read Hello! Buy it."])
     == `{if edition = a}Read {$name}. Buy it.{else}Read {$name} Buy it.{end}`
 }
+
+test "a newcomer shares the earlier sentences that read like its own" {
+  headings = "edition,country,$name,$price,$renewal\n"
+  (garden, yachts) = ("garden-uk,uk,Garden,£5,£6\n", "yachts-gi,gi,Yachts,£5,£5\n")
+  body = page(`Get {$name} for {$price}./Renew at {$renewal}./Postage is £5./We love {$name}fans.`)
+  text =
+    page("Get Yachts for £5./Renew at £5./Postage is £5./We love Yachtsfans./Yachts comes by sea.")
+  expect add(reader.parse("{headings}{garden}---\n{body}"), roster.parse(headings + yachts), [text])
+    == "{headings}{garden}{yachts}---\n{body}"
+      + page(`{if country = gi}/{$name} comes by sea./{end}`)
+}
+
+test "a newcomer shares a sentence with a value tag that an editor has split" {
+  body = `Pay {$price} by {if country = uk}cheque{else}check{end} today.`
+  newcomers = roster.parse("edition,$price,country\nc,€7,ie\n")
+  expect add(reader.parse(priced + body), newcomers, ["Pay €7 by cheque today."])
+    == priced.replace("---", "c,ie,€7\n---")
+      + `Pay {$price} by {if country = us}check{else}cheque{end} today.`
+}

@@ -46,15 +46,15 @@ pub data ValueTag { offset: Size, column: Size }
 pub fn Source.expand(self, edition: Edition) -> Text {
   claim result.bytes == text_for(@body, edition)
 
-  expansion = @tagged(edition)
+  expansion = expansion_of(@body, edition)
   take expansion.text
 }
 
-pub fn Source.tagged(self, edition: Edition) -> Tagged {
-  claim result.text.bytes == text_for(@body, edition)
+pub fn expansion_of(nodes: [Node], edition: Edition) -> Tagged {
+  claim result.text.bytes == text_for(nodes, edition)
 
   var tagged = Tagged { text: "" }
-  add_expansion(edit tagged, @body, edition)
+  add_expansion(edit tagged, nodes, edition)
   tagged
 }
 
@@ -72,7 +72,7 @@ pub fn Source.tagged_copies(self) -> List<Tagged> {
     result[row].text.bytes == text_for(@body, edition)
   }
 
-  @roster.editions.map(edition => @tagged(edition))
+  @roster.editions.map(edition => expansion_of(@body, edition))
 }
 
 fn add_expansion(edit out: Tagged, nodes: [Node], edition: Edition) {
