@@ -39,8 +39,8 @@ fn draw_lines(edit rng: random.Rng) -> List<Passage> {
 }
 
 // Writes the lines as they stand, for the first `count` editions.
-fn source_of(lines: [Passage], count: Size) -> Source {
-  var text = table_of(List.filled_by(count, row => row)) + "---\n"
+fn source_of(lines: [Passage], count: Size, top: fn([Size]) -> Text = table_of) -> Source {
+  var text = top(List.filled_by(count, row => row)) + "---\n"
   for line in lines {
     names = line.editions.iter().filter(row => row < count).map(row => "e{row}").join(", ")
     if not names.is_empty() { text.add("\{if edition in ({names})}{line.text}\n\{end}\{}") }
@@ -261,4 +261,39 @@ test "markup that's split in some places is shared wherever it can be" (seed: u6
   }
 
   for written in results { expect needless_repeat(reader.parse(written)) is none }
+}
+
+// Each name ends a sentence or has an end inside it, or would make the sentence before it run on.
+const magazine_names: List<Text> = ["Which? Gardening", "iGarden", "Hello!", "好。好"]
+
+fn valued_table(rows: [Size]) -> Text {
+  "edition,side,$name\n" + rows.map(row => "e{row},{side_of(row)},{magazine_names[row]}\n").join("")
+}
+
+test "an agreed single sentence is written once, whatever value its tag has" (seed: u64) {
+  var rng = random.new(seed)
+  var lines = draw_lines(edit rng)
+  plain = source_of(lines, edition_count).copies()
+  for edit line in lines {
+    if words.has(line.text) { line.text = "Hi. \{$name} has {line.text}." }
+  }
+
+  rows = List.filled_by(edition_count, row => Size(row))
+  source = source_of(lines, edition_count, valued_table)
+  copies = source.copies()
+  var results: List<Text> = [folding.fold(source.roster, copies), folding.simplify(source)]
+  results.push(folding.retire(source, BitSet.of([3])) else panic("three editions are left"))
+  for count in 1..edition_count {
+    newcomers = roster.parse(valued_table(rows[count..]))
+    results.push(folding.add(source_of(lines, count, valued_table), newcomers, copies[count..]))
+  }
+
+  for written in results {
+    after = reader.parse(written)
+    count = after.roster.editions.size
+    expect after.copies() == copies[..count]
+    for word in agreed_singles(plain[..count]).filter(it => words.has(it)) {
+      expect written.count(word) == 1 and written.contains("\{$name} has {word}.")
+    }
+  }
 }
