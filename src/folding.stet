@@ -19,7 +19,7 @@ import ./writer
 pub fn fold(roster: Roster, copies: [Text]) -> Text {
   require copies.size == roster.editions.size
   claim is_faithful(result, roster, values.found_in(roster, copies))
-  claim reader.parse(result) returns source and source.copies() == copies
+  claim gives_back(result, roster, copies)
 
   compose([], 0, roster, values.found_in(roster, copies))
 }
@@ -56,14 +56,21 @@ pub fn add(source: Source, newcomers: Roster, copies: [Text]) -> Text {
     is_faithful(result, joined, before + forms.for_newcomers(joined, before, copies))
   }
 
-  claim if succeeds {
-    reader.parse(result) returns after and after.copies() == source.copies() + copies
+  claim if succeeds and source.copies() returns earlier {
+    gives_back(result, source.roster.joined(newcomers), earlier + copies)
   }
 
   roster = source.roster.joined(newcomers)
   earlier = source.tagged_copies()
   added = forms.for_newcomers(roster, earlier, copies)
   compose(source.passages(), earlier.size, roster, earlier + added)
+}
+
+// Whatever tags were put in, each edition gets its copy byte for byte.
+spec fn gives_back(written: [u8], roster: Roster, copies: [Text]) -> Bool {
+  copies.size == roster.editions.size and every row, edition in roster.editions {
+    meaning_of(written, row_of(edition, roster)) == copies[row].bytes
+  }
 }
 
 // Every source is made here, and is read back and checked before anyone gets it. `given` has the
@@ -82,6 +89,7 @@ fn compose(given: [Passage], earlier_count: Size, roster: Roster, copies: [Tagge
 // Returns true if `written` is a source for just these editions, which gives each its copy with
 // just these value tags, and has no branch that none of them reaches.
 fn is_faithful(written: Str, roster: Roster, copies: [Tagged]) -> Bool {
+  claim if result { copies.size == roster.editions.size }
   claim if result {
     reader.parse(written) returns source
       and source.roster == roster

@@ -2,7 +2,7 @@
 import bitset { BitSet }
 import ./condition { Condition }
 import ./passage { Passage, text_in }
-import ./roster { Roster }
+import ./roster { Edition, Roster }
 import ./search
 import ./source { Branch, Node, text_for }
 import ./wording
@@ -16,7 +16,7 @@ pub fn nest(passages: [Passage], roster: Roster, levels: Int = max_levels) -> Li
 
   // Every edition gets just the passages that are marked as its own, in order.
   claim every row, edition in roster.editions {
-    text_for(result, edition) == text_in(passages, row)
+    text_for(result, edition) == text_in(passages, row, edition)
   }
 
   // Each level of choices has a list of the passages inside it, so those are only borrowed.
@@ -28,13 +28,15 @@ pub fn nest(passages: [Passage], roster: Roster, levels: Int = max_levels) -> Li
 // `readers` are the editions that reach these nodes.
 fn nodes_for(passages: [read Passage], readers: BitSet, roster: Roster, levels: Int) -> List<Node> {
   claim every row, edition in roster.editions {
-    if readers.has(row) { text_for(result, edition) == text_in(passages, row) }
+    if readers.has(row) { text_for(result, edition) == text_in(passages, row, edition) }
   }
 
   var nodes = List<Node>(), at = 0
   while at < passages.size {
     invariant every row, edition in roster.editions {
-      if readers.has(row) { text_for(nodes, edition) == text_in(passages[..at], row) }
+      if readers.has(row) {
+        text_for(nodes, edition) == text_in(passages[..at], row, edition)
+      }
     }
 
     if passages[at].editions.has_all(readers) {
@@ -71,9 +73,9 @@ fn branches_for(
   claim every row, edition in roster.editions {
     if readers.has(row) {
       if result.find_where(branch => branch.accepts(edition)) is some(at) {
-        text_for(result[at].body, edition) == text_in(passages, row)
+        text_for(result[at].body, edition) == text_in(passages, row, edition)
       } else {
-        text_in(passages, row).is_empty()
+        text_in(passages, row, edition).is_empty()
       }
     }
   }
@@ -83,7 +85,7 @@ fn branches_for(
     invariant every row, edition in roster.editions {
       if readers.has(row) {
         if branches.find_where(branch => branch.accepts(edition)) is some(at) {
-          text_for(branches[at].body, edition) == text_in(passages, row)
+          text_for(branches[at].body, edition) == text_in(passages, row, edition)
         } else {
           others.has(row) and every earlier in groups[..done] { not earlier.has(row) }
         }
@@ -100,8 +102,10 @@ fn branches_for(
 
 fn passages_for(group: BitSet, passages: [read Passage]) -> List<read Passage> {
   from passages
-  claim every row: Int {
-    if group.has(row) { text_in(result, row) == text_in(passages, row) }
+  claim every row: Int, edition: Edition {
+    if group.has(row) {
+      text_in(result, row, edition) == text_in(passages, row, edition)
+    }
   }
 
   passages.filter(passage => passage.editions.has_any(group))

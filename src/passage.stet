@@ -1,5 +1,8 @@
 // The flat form of a text: a list of passages, each of which knows the editions that contain it.
 import bitset { BitSet }
+import ./roster { Edition }
+import ./source { text_for }
+import ./wording
 
 // `text` is a wording, which may have value tags. `editions` holds rows of the roster. While an
 // alignment is mended, passages with the same `tie` are to be written as one, and those with no tie
@@ -11,7 +14,11 @@ pub fn Passage.fits(self, edition_count: Size) -> Bool {
   @editions.last() is some(row) and row < edition_count
 }
 
-// The text of the edition in this row.
-pub spec fn text_in(passages: [Passage], row: Int) -> [u8] {
-  passages.flat_map(passage => if passage.editions.has(row) { passage.text.bytes } else { [] })
+// The text of the edition in this row, with its values filled in.
+pub spec fn text_in(passages: [Passage], row: Int, edition: Edition) -> [u8] {
+  passages.flat_map(passage => if passage.editions.has(row) {
+    text_for(wording.nodes_of(passage.text), edition)
+  } else {
+    []
+  })
 }
