@@ -7,9 +7,11 @@ import ./grammar { meaning_of }
 import ./nest { nest }
 import ./passage { Passage }
 import ./reader
-import ./roster { Roster, can_join }
+import ./roster { Edition, Roster, can_join }
 import ./sharing { align_all }
-import ./source { Source, Tagged, expansion_of, has_no_dead_branch, text_for }
+import ./source {
+  Node, Source, Tagged, expansion_of, has_no_dead_branch, places_in, tags_for, text_for,
+}
 import ./spacing { with_spacing }
 import ./values
 import ./wording
@@ -29,6 +31,7 @@ pub fn fold(roster: Roster, copies: [Text]) -> Text {
 // hand.
 pub fn simplify(source: Source) -> Text {
   claim is_faithful(result, source.roster, source.tagged_copies())
+  claim keeps_tags(result, source.body, source.roster.editions)
 
   compose(source.passages(), source.roster.editions.size, source.roster, source.tagged_copies())
 }
@@ -42,6 +45,10 @@ pub fn retire(source: Source, rows: BitSet) -> Text? {
       survivors,
       survivors.editions.map(edition => expansion_of(source.body, edition)),
     )
+  }
+
+  claim if result is some(written) and source.roster.without(rows) is some(survivors) {
+    keeps_tags(written, source.body, survivors.editions)
   }
 
   simplify(Source { roster: try source.roster.without(rows), body: source.body })
@@ -60,6 +67,8 @@ pub fn add(source: Source, newcomers: Roster, copies: [Text]) -> Text {
     gives_back(result, source.roster.joined(newcomers), earlier + copies)
   }
 
+  claim if succeeds { keeps_tags(result, source.body, source.roster.editions) }
+
   roster = source.roster.joined(newcomers)
   earlier = source.tagged_copies()
   added = forms.for_newcomers(roster, earlier, copies)
@@ -70,6 +79,14 @@ pub fn add(source: Source, newcomers: Roster, copies: [Text]) -> Text {
 spec fn gives_back(written: [u8], roster: Roster, copies: [Text]) -> Bool {
   copies.size == roster.editions.size and every row, edition in roster.editions {
     meaning_of(written, row_of(edition, roster)) == copies[row].bytes
+  }
+}
+
+// Each of these editions has just the value tags that it had before, in the same places in its
+// text.
+spec fn keeps_tags(written: Str, before: [Node], editions: [Edition]) -> Bool {
+  reader.parse(written) returns after and every edition in editions {
+    tags_for(after.body, edition, 0) == tags_for(before, edition, 0)
   }
 }
 
@@ -96,6 +113,7 @@ fn is_faithful(written: Str, roster: Roster, copies: [Tagged]) -> Bool {
       and has_no_dead_branch(source.body, roster.editions)
       and every row, edition in roster.editions {
         text_for(source.body, edition) == copies[row].text.bytes
+          and tags_for(source.body, edition, 0) == places_in(copies[row])
       }
   }
 

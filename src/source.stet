@@ -43,6 +43,29 @@ pub data Tagged { text: Text, tags: List<ValueTag> = [] }
 // `offset` is where the edition's value begins in its text.
 pub data ValueTag { offset: Size, column: Size }
 
+// Where a value tag stands in an edition's text, and its column.
+pub spec data TagPlace { offset: Int, column: Int }
+
+// The value tags that an edition reaches in these nodes, if `start` bytes of its text come before.
+pub spec fn tags_for(nodes: [Node], edition: Edition, start: Int) -> [TagPlace] {
+  last = nodes.last() else return []
+  earlier = nodes[..nodes.size - 1]
+  offset = start + text_for(earlier, edition).size
+  tags_for(earlier, edition, start) + match last {
+    :text(_) => []
+    :value(column) => [TagPlace { offset, column }]
+    :choice(branches) => if branches.find_where(branch => branch.accepts(edition)) is some(at) {
+      tags_for(branches[at].body, edition, offset)
+    } else {
+      []
+    }
+  }
+}
+
+pub spec fn places_in(tagged: Tagged) -> [TagPlace] {
+  tagged.tags.map(tag => TagPlace { offset: tag.offset, column: tag.column })
+}
+
 pub fn Source.expand(self, edition: Edition) -> Text {
   claim result.bytes == text_for(@body, edition)
 
@@ -52,6 +75,7 @@ pub fn Source.expand(self, edition: Edition) -> Text {
 
 pub fn expansion_of(nodes: [Node], edition: Edition) -> Tagged {
   claim result.text.bytes == text_for(nodes, edition)
+  claim places_in(result) == tags_for(nodes, edition, 0)
 
   var tagged = Tagged { text: "" }
   add_expansion(edit tagged, nodes, edition)
@@ -70,6 +94,7 @@ pub fn Source.tagged_copies(self) -> List<Tagged> {
   claim result.size == @roster.editions.size
   claim every row, edition in @roster.editions {
     result[row].text.bytes == text_for(@body, edition)
+      and places_in(result[row]) == tags_for(@body, edition, 0)
   }
 
   @roster.editions.map(edition => expansion_of(@body, edition))
@@ -77,8 +102,13 @@ pub fn Source.tagged_copies(self) -> List<Tagged> {
 
 fn add_expansion(edit out: Tagged, nodes: [Node], edition: Edition) {
   claim out.text.bytes == (old out).text.bytes + text_for(nodes, edition)
+  claim places_in(out) == places_in(old out) + tags_for(nodes, edition, (old out).text.size)
 
-  for node in nodes {
+  for done, node in nodes {
+    invariant out.text.bytes == (old out).text.bytes + text_for(nodes[..done], edition)
+    invariant places_in(out)
+      == places_in(old out) + tags_for(nodes[..done], edition, (old out).text.size)
+
     match node {
       :text(text) => out.text.add(text)
       :value(column) => {
