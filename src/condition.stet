@@ -34,6 +34,13 @@ pub fn Term.holds(self, edition: Edition) -> Bool { @clauses.all(clause => claus
 
 pub fn Condition.holds(self, edition: Edition) -> Bool { @terms.any(term => term.holds(edition)) }
 
+// No clause of this condition tests a value column.
+pub spec fn tests_no_value(condition: Condition, roster: Roster) -> Bool {
+  every term in condition.terms {
+    every clause in term.clauses { not roster.is_value_column(clause.column) }
+  }
+}
+
 const keywords: List<Text> = ["and", "or", "not", "in"]
 
 // The characters that end a name or a value, unless it's in quotes.
@@ -68,6 +75,7 @@ pub spec fn row_of(edition: Edition, roster: Roster) -> Row {
 
 // Reads a condition that makes up the whole of `text`.
 pub fn parse(text: Str, roster: Roster) -> Condition {
+  claim if succeeds { tests_no_value(result, roster) }
   claim if succeeds {
     every edition in roster.editions {
       result.holds(edition) == condition_at(text, row_of(edition, roster)).holds
@@ -83,6 +91,7 @@ pub fn parse(text: Str, roster: Roster) -> Condition {
 // Reads a condition and the blanks after it. A column or a value that isn't in the table is
 // refused, since a misspelled one would silently drop a passage from the editions that need it.
 pub fn read_from(edit input: scan.Scanner, roster: Roster) -> Condition {
+  claim if succeeds { tests_no_value(result, roster) }
   claim if succeeds {
     every edition in roster.editions {
       verdict = condition_at(old input.rest, row_of(edition, roster))
@@ -106,6 +115,10 @@ pub fn read_from(edit input: scan.Scanner, roster: Roster) -> Condition {
 
 fn read_term(edit input: scan.Scanner, roster: Roster) -> Term {
   claim if succeeds {
+    every clause in result.clauses { not roster.is_value_column(clause.column) }
+  }
+
+  claim if succeeds {
     every edition in roster.editions {
       verdict = conjunction_at(old input.rest, row_of(edition, roster))
       result.holds(edition) == verdict.holds and input.rest.bytes == after_blanks(verdict.rest)
@@ -127,6 +140,7 @@ fn read_term(edit input: scan.Scanner, roster: Roster) -> Term {
 }
 
 fn read_clause(edit input: scan.Scanner, roster: Roster) -> Clause {
+  claim if succeeds { not roster.is_value_column(result.column) }
   claim if succeeds {
     every edition in roster.editions {
       verdict = test_at(old input.rest, row_of(edition, roster))

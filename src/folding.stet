@@ -10,7 +10,8 @@ import ./reader
 import ./roster { Edition, Roster, can_join }
 import ./sharing { align_all }
 import ./source {
-  Node, Source, Tagged, expansion_of, has_no_dead_branch, places_in, tags_for, text_for,
+  Node, Source, Tagged, expansion_of, has_no_dead_branch, ignores_values, places_in, tags_for,
+  text_for,
 }
 import ./spacing { with_spacing }
 import ./values
@@ -111,6 +112,7 @@ fn is_faithful(written: Str, roster: Roster, copies: [Tagged]) -> Bool {
     reader.parse(written) returns source
       and source.roster == roster
       and has_no_dead_branch(source.body, roster.editions)
+      and ignores_values(source.body, roster)
       and every row, edition in roster.editions {
         text_for(source.body, edition) == copies[row].text.bytes
           and tags_for(source.body, edition, 0) == places_in(copies[row])

@@ -2,13 +2,13 @@
 part proofs/reader
 
 import scan
-import ./condition { Condition, eat_keyword, eat_symbol, row_of }
+import ./condition { Condition, eat_keyword, eat_symbol, row_of, tests_no_value }
 import ./grammar {
   Mode, Piece, Row, after_line_end, after_padding, begins_with_tag, body_of, is_padding, kept_bytes,
   meaning_of, mode_after, pieces_of, tag_at,
 }
 import ./roster { Edition, Mistake, Roster }
-import ./source { Branch, Node, Source, cell_of, meets, text_for }
+import ./source { Branch, Node, Source, cell_of, ignores_values, meets, text_for }
 
 // A line that has one tag, and otherwise only these, adds nothing to the text. That doesn't go for
 // a value tag.
@@ -34,6 +34,8 @@ pub fn parse(text: Str) -> Source {
         == pieces_of(body_of(text), true, row_of(edition, result.roster))
     }
   }
+
+  claim if succeeds { ignores_values(result.body, result.roster) }
 
   var input = scan.new(text), starts_line = true
   roster = roster.parse(read_table(edit input))
@@ -108,6 +110,8 @@ fn read_body(
 ) -> (List<Node>, Tag?) {
   max_depth 4096
   claim if succeeds and result.1 is some(tag) { tag.kind is :alternative(_) | :closing }
+  claim if succeeds and result.1 is some(tag) { tag_tests_no_value(tag.kind, roster) }
+  claim if succeeds { ignores_values(result.0, roster) }
   claim if succeeds {
     every edition in roster.editions {
       pieces_of(old input.rest, old starts_line, row_of(edition, roster))
@@ -118,6 +122,7 @@ fn read_body(
 
   var nodes = List<Node>()
   loop {
+    invariant ignores_values(nodes, roster)
     invariant every edition in roster.editions {
       pieces_of(old input.rest, old starts_line, row_of(edition, roster))
         == pieces_for(nodes, edition) + pieces_of(input.rest, starts_line, row_of(edition, roster))
@@ -140,6 +145,12 @@ fn read_body(
 
     var branches = List<Branch>(), condition: Condition? = first, others = copy readers
     loop {
+      invariant tag_tests_no_value(:alternative(condition), roster)
+      invariant every branch in branches {
+        tag_tests_no_value(:alternative(branch.condition), roster)
+          and ignores_values(branch.body, roster)
+      }
+
       invariant every edition in roster.editions {
         pieces_of(old input.rest, old starts_line, row_of(edition, roster))
           == pieces_for(nodes, edition)
@@ -174,6 +185,7 @@ fn read_text_and_tag(
   roster: Roster,
 ) -> (Text, Tag?) {
   claim if succeeds and result.1 is some(tag) { tag.kind is not :empty }
+  claim if succeeds and result.1 is some(tag) { tag_tests_no_value(tag.kind, roster) }
   claim if succeeds {
     every edition in roster.editions {
       pieces_of(old input.rest, old starts_line, row_of(edition, roster))
@@ -253,6 +265,7 @@ fn eat_rest_of_blank_line(edit input: scan.Scanner) -> Bool {
 
 fn read_tag(edit input: scan.Scanner, roster: Roster) -> Tag {
   proved require begins_with_tag(input.rest)
+  claim if succeeds { tag_tests_no_value(result.kind, roster) }
   claim if succeeds {
     every edition in roster.editions {
       expected = tag_at((old input.rest).bytes[1..], row_of(edition, roster))

@@ -1,6 +1,6 @@
 // A conditional source, and what it means for each edition.
 import bitset { BitSet }
-import ./condition { Condition }
+import ./condition { Condition, tests_no_value }
 import ./passage { Passage }
 import ./roster { Edition, Roster }
 import ./wording
@@ -117,6 +117,56 @@ fn add_expansion(edit out: Tagged, nodes: [Node], edition: Edition) {
       }
       :choice(branches) => if branches.find_where(branch => branch.accepts(edition)) is some(at) {
         add_expansion(edit out, branches[at].body, edition)
+      }
+    }
+  }
+}
+
+// No condition in these nodes, however deep, tests a value column.
+pub spec fn ignores_values(nodes: [Node], roster: Roster) -> Bool {
+  every node in nodes {
+    if node is :choice(branches) {
+      every branch in branches {
+        (if branch.condition is some(condition) { tests_no_value(condition, roster) })
+          and ignores_values(branch.body, roster)
+      }
+    }
+  }
+}
+
+// The text and the value tags that an edition reaches, with no choices left.
+spec fn reached_by(nodes: [Node], edition: Edition) -> [Node] {
+  last = nodes.last() else return []
+  earlier = reached_by(nodes[..nodes.size - 1], edition)
+  :choice(branches) = last else return earlier + [last]
+  at = branches.find_where(branch => branch.accepts(edition)) else return earlier
+  earlier + reached_by(branches[at].body, edition)
+}
+
+// An edition whose values are changed gets the same text and tags as before, so its text differs
+// only in what the tags give it.
+pub proof fn values_change_only_at_tags(
+  nodes: [Node],
+  roster: Roster,
+  before: Edition,
+  after: Edition,
+) {
+  require ignores_values(nodes, roster)
+  require every column: Size {
+    roster.is_value_column(column) or before.values.get(column) == after.values.get(column)
+  }
+
+  claim every node in reached_by(nodes, before) { node is not :choice(_) }
+  claim text_for(nodes, before) == text_for(reached_by(nodes, before), before)
+  claim text_for(nodes, after) == text_for(reached_by(nodes, before), after)
+
+  if nodes.last() is some(last) {
+    values_change_only_at_tags(nodes[..nodes.size - 1], roster, before, after)
+    prove nodes == nodes[..nodes.size - 1] + [last]
+    if last is :choice(branches) {
+      prove every branch in branches { branch.accepts(before) == branch.accepts(after) }
+      if branches.find_where(branch => branch.accepts(before)) is some(at) {
+        values_change_only_at_tags(branches[at].body, roster, before, after)
       }
     }
   }

@@ -12,6 +12,13 @@ spec fn tag_pieces(kind: TagKind, edition: Edition) -> [Piece] {
   }
 }
 
+spec fn tag_tests_no_value(kind: TagKind, roster: Roster) -> Bool {
+  match kind {
+    :opening(condition) | :alternative(some(condition)) => tests_no_value(condition, roster)
+    else => true
+  }
+}
+
 // The pieces of a tag that has been read and of the rest of the text. There's no tag at its end.
 spec fn pieces_from(
   tag: Tag?,
