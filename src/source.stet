@@ -104,11 +104,7 @@ fn add_expansion(edit out: Tagged, nodes: [Node], edition: Edition) {
   claim out.text.bytes == (old out).text.bytes + text_for(nodes, edition)
   claim places_in(out) == places_in(old out) + tags_for(nodes, edition, (old out).text.size)
 
-  for done, node in nodes {
-    invariant out.text.bytes == (old out).text.bytes + text_for(nodes[..done], edition)
-    invariant places_in(out)
-      == places_in(old out) + tags_for(nodes[..done], edition, (old out).text.size)
-
+  for node in nodes {
     match node {
       :text(text) => out.text.add(text)
       :value(column) => {

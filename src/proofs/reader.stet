@@ -66,6 +66,7 @@ proof fn run_without_tag(run: [u8], starts_line: Bool, rest: [u8], row: Row) {
   require not run.has('{') and (rest.is_empty() or rest[0] == '{') and not begins_with_tag(rest)
   claim pieces_of(run + rest, starts_line, row) == plain(run) + pieces_of(rest, false, row)
 
+  // With no tag after the run, its last line can't be a lone tag's.
   run_is_kept(run, starts_line, rest, row)
 }
 
