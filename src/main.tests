@@ -555,3 +555,20 @@ test "every command refuses a source in which an edition reaches a blank value" 
       == refused("page.src:5: 'ie' reaches this tag, but its $phone is blank")
   })
 }
+
+const priced_table = "edition,country,$price\ngarden-uk,uk,£5\ngarden-us,us,$6\n"
+const priced_source = priced_table + "---\nSubscribe today. Pay \{$price}.\n"
+
+test "values are brought into a source by folding its pages again, or by hand" with scenarios {
+  with_tool(() => {
+    write_file("page.src", garden_source)
+    write_file("priced.csv", priced_table)
+    expect run_command("publish page.src --into pages") == CommandResult {}
+    expect run_command("fold priced.csv pages -o page.src") == CommandResult {}
+    expect read_file("page.src") == priced_source
+
+    by_hand = `Subscribe today. Pay {if country = uk}{$price}{else}{$price}{end}.`
+    write_file("page.src", "{priced_table}---\n{by_hand}\n")
+    expect run_command("simplify page.src") == CommandResult { stdout: priced_source }
+  })
+}

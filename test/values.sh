@@ -1,0 +1,47 @@
+#!/bin/sh
+# Runs each command of $PROGRAM on 500 editions of a page with 400 sentences, most with a value.
+set -eu
+mkdir copies
+
+awk 'BEGIN {
+  print "edition,title,region,$name,$price,$phone" > "old.csv"
+  print "edition,title,region,$name,$price,$phone" > "new.csv"
+  for (t = 1; t <= 50; t++) for (r = 1; r <= 10; r++) {
+    edition = "t" t "-r" r
+    name = "Which? No" t
+    price = "£" (10 * t + r) ".99"
+    phone = r == 3 ? "" : "0800 111 " r
+    file = "copies/" edition ".txt"
+    print edition ",t" t ",r" r "," name "," price "," phone > (t <= 40 ? "old.csv" : "new.csv")
+    for (s = 1; s <= 400; s++) {
+      if (s % 7 == 0 && phone == "") continue
+      subject = s % 7 == 0 ? phone : s % 2 ? name " at " price : s % 150 ? "everyone" : edition
+      printf "Sentence %d is for %s.%s", s, subject, (s % 4 ? " " : "\n") > file
+    }
+    close(file)
+  }
+}'
+
+# No sentence is written twice, and no value is left in the text.
+expect_each_once() {
+  [ -z "$(grep -o 'Sentence [^.]*' page.src | sort | uniq -d)" ]
+  [ "$(sed '1,/^---$/d' page.src | grep -c -e Which -e £ -e 0800)" = 0 ]
+}
+
+"$PROGRAM" fold old.csv copies -o page.src
+expect_each_once
+"$PROGRAM" add page.src new.csv copies -o page.src
+expect_each_once
+"$PROGRAM" simplify page.src -o page.src
+expect_each_once
+"$PROGRAM" publish page.src --into pages
+diff -r pages copies
+"$PROGRAM" retire page.src t1 --where 'region = r3' -o page.src
+expect_each_once
+
+# A new price reaches its own edition, and no other.
+sed '/^t2-r1,/s/£21\.99/£25/' page.src > dearer.src
+"$PROGRAM" publish dearer.src --into pages
+sed 's/£21\.99/£25/g' copies/t2-r1.txt > dearer.txt
+mv dearer.txt copies/t2-r1.txt
+diff -r pages copies
