@@ -56,7 +56,7 @@ None.
 - Beside a value, letters and digits are those of any script. A combining mark is neither.
 - For `add`, a newcomer's sentences are cut once its values have been found. An earlier sentence can
   fit if the newcomer has a value for each of its tags, whatever other cells are blank. An edition
-  that repeats a form counts once, and of two forms in one edition, the earlier in its text is first.
+  that repeats a form counts once. Of two forms in one edition, the earlier in its text is first.
 - Files have to be UTF-8. Cells are trimmed, can't hold line breaks, and are compared by exact
   spelling.
 - An edition's name can't have a slash or begin with a dot or a dash, and two names can't differ

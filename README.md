@@ -8,7 +8,8 @@ titles are added or retired.
 
 You need a CSV table with a row for each edition, and a folder with a copy called EDITION.txt for
 each row (or another ending, with `--extension html`). The first column names the edition. The
-others are its traits, and one called `title` says which magazine it belongs to.
+others are its traits, and one called `title` says which magazine it belongs to. A column such as
+`$price` holds values, which are described below.
 
     stet build -o tmp/editions && cd tmp
     ./editions fold ../example/editions.csv ../example/copies -o page.src
@@ -49,8 +50,77 @@ A source is the table, a line of `---`, and the text. You can edit both parts.
 - A test is `country = uk`, `country != uk`, `country in (uk, ie)` or `country not in (uk, ie)`.
   Join tests with `and` and `or`, of which `and` binds more tightly. Put a name or a value in quotes
   if it has spaces or punctuation, as in `"New Zealand"`, and double any quote inside it.
-- A line that has only a tag adds nothing to the text, not even a line break.
+- A line that has only one of these tags adds nothing to the text, not even a line break.
 - `{{` is a plain brace. `{}` is nothing, and keeps a tag from being alone on its line.
+
+## Values
+
+Names, prices and phone numbers can stay in the table, so that a sentence which differs only in
+those is written once.
+
+    edition,country,$name,$price,$phone
+    garden-uk,uk,Garden Monthly,£48,0800 111 222
+    which-ie,ie,Which? Gardening,€60,
+    ---
+    Get {$name} for {$price}.{if country = uk} Call {$phone} for help.{end}
+
+- A column after the first is a value column if its heading is `$` and then ASCII letters, digits or
+  `_`. The value tag `{$price}` gives each edition its cell under `$price`, unaltered.
+- A value tag is text, so a line that has only that tag keeps its spacing and its line break. For a
+  plain `{$price}`, write `{{$price}`.
+- A source is refused if a tag names no value column, or an edition reaches a tag whose cell is
+  blank.
+- No condition may test a value column, in a source or in `--where`. If an older source has a trait
+  with such a heading, rename it in the table and in the conditions.
+- You can add and remove tags by hand. `simplify`, `retire` and `add` keep each earlier edition's
+  tags where they are, and give it no new ones.
+
+### Changing a price
+
+Edit the cell in the source's table, say from `£48` to `£52`, and publish again:
+
+    ./editions publish page.src --into pages
+
+That edition's text changes wherever it has `{$price}`, and nothing else does. Then search the
+source for `£48`, since a price that's plain text stays as it was.
+
+### Bringing values into an existing source
+
+Copy the source's table to values.csv, add the value columns there, and fold the pages again:
+
+    ./editions publish page.src --into pages
+    ./editions fold values.csv pages -o page.src
+
+That undoes the splits that you've made by hand. To keep those, add the columns to the source's own
+table, write the tags in the place of the values, and let `simplify` join what's now the same:
+
+    ./editions simplify page.src -o page.src
+
+### How values are found
+
+`fold` puts a tag wherever a copy has one of its edition's values, spelled exactly. A blank cell is
+never found, and two kinds of match don't count:
+- One that has, right before or after it, a letter, a digit, or a `.` or `,` with a digit beyond. So
+  `£4` isn't found in `£48` or `£4.99`.
+- A coincidence, where an edition with a different cell in that column, even a blank one, has the
+  very same sentence, or all those that the match spans. So "Also try Garden Monthly." in every
+  title stays plain.
+
+Where matches overlap, the leftmost wins, then the longest, then the earliest column.
+
+`add` finds a newcomer's values in the same way, and counts old and new editions for coincidences.
+Then, if an earlier edition's sentence reads like one of the newcomer's once it has the newcomer's
+values, none of them blank, the newcomer takes that form, tags or none. If several fit, it takes the
+one that most earlier editions have, and then the first in the table's order.
+
+The limits, all of which you can mend by editing the tags and running `simplify`:
+- **Two columns with the same value** can't be told apart. If `$price` and `$renewal` are both `£5`,
+  `fold` writes `Renew at {$price}.`, which would follow the wrong column when a price changes.
+- **A name like `Hello!` that ends a sentence** takes the stop into its tag. "Read Hello! Buy it."
+  becomes one sentence, `Read {$name} Buy it.`, whose second half isn't shared with other titles.
+  Share it by hand, as in `Read {$name}{if title != hello}.{end} Buy it.`
+- **In scripts without spaces,** such as Chinese, Japanese and Thai, a value usually has a letter
+  beside it, and isn't found there.
 
 ## What's written once
 
@@ -58,6 +128,9 @@ A sentence is *single* if no edition has it more than once. After `fold`, `add`,
 `simplify`, a single sentence is written once, however much markup or how many dividers stand around
 it, and whatever the order of the table's rows. Only the editions in the new source count. If a
 source has a single sentence twice, `simplify` mends it.
+
+Two sentences are the same if their text and their value tags are. In deciding where a sentence
+ends, a value tag counts as a capital letter, so none ends inside the name `Which? Gardening`.
 
 A closing quote belongs to the sentence before it, in German and French too:
 - Right after one of the stops `.!?…؟।`, the marks `“ ‘ « ‹ ›` close a quotation, as `" ' ” ’ »` do.
@@ -81,7 +154,8 @@ The limits:
   apart. If a single sentence is split like this in one place, it's split alike for all of its
   editions. A repeated one that's whole in another place stays whole there. A tag between a stop and
   its `»` counts as put there by hand, even if an earlier version wrote it. To be rid of such tags,
-  `publish` the source and `fold` its pages again, which also undoes your own splits.
+  `publish` the source and `fold` its pages again, which also undoes your own splits. A value tag
+  splits nothing, and may be in a shared part.
 - Sentences have to be identical to be shared, and a line break ends one. So copies that are wrapped
   differently share less, and a tag on a sentence's line may count as part of that sentence.
 
@@ -89,8 +163,11 @@ The limits:
 
 **Proved,** for every run that finishes:
 - If a source is accepted, expanding it gives each edition what its tests, tags and text mean, as
-  described under "The source". src/grammar.stet states that meaning for the file's bytes, apart
-  from the code that reads and writes them.
+  described under "The source", with its own cell for each value tag. src/grammar.stet states that
+  meaning for the file's bytes, apart from the code that reads and writes them.
+- No condition in an accepted source, or in `--where`, tests a value column. So an edition whose
+  values are changed gets the same text and tags as before, and only what those tags give it
+  differs. That's proved of the source as it was read. Editing the file's table is only tested.
 - A condition that the program makes accepts all the editions that it was made for, and none of
   those that it had to tell them from.
 - Once passages are marked with their editions, the nested conditions give each edition just its own
@@ -109,15 +186,17 @@ The limits:
 
 **Checked on every call.** Before `fold`, `add`, `retire` or `simplify` writes a source, it reads it
 back, and checks that it has the right table, that each edition expands to its text byte for byte,
-and that some edition reaches each branch. If not, it stops with a panic and writes nothing. It's
-proved that none of the four can skip this check, and that a source which passes it does keep those
-three rules. For an earlier edition, the text that's checked is the one that it had before. That the
-check always passes is only tested.
+that its value tags are in their places, and that some edition reaches each branch. If not, it stops
+with a panic and writes nothing. It's proved that none of the four can skip this check, and that a
+source which passes it does keep those four rules. For an earlier edition, the text and the tags are
+those that it had before. That the check always passes is only tested.
 
 **Only tested:**
-- Reading and writing the table's CSV, finding its `title` column, and refusing names that differ
-  only in case within one table. The proofs start from the table as it was read.
-- Which sources, conditions and names are refused, and that good ones are accepted.
+- Reading and writing the table's CSV, finding its `title` and value columns, and refusing names
+  that differ only in case within one table. The proofs start from the table as it was read.
+- Which sources, conditions and names are refused, as for a blank value, and that good ones are
+  accepted.
+- Where `fold` and `add` put value tags. Drawn pages are compared with a slow model.
 - That each command passes the right files and names to the proved code, and saves what it returns.
   Drawn histories of all six commands are compared with a plain list of editions.
 - The rules on what's written once, which are tried on drawn pages and sources through all four
@@ -129,6 +208,6 @@ check always passes is only tested.
 - That two or three commands on one source act as if they ran one after the other.
 - That a link can't lead an output onto an input, or out of the folder of copies.
 - That a command which works says nothing else, whether `-o` is a file, a stream or a link to one.
-- Speed. Two scripts run the commands on 500 editions in a few seconds, one for a page with 400
-  sentences, and one for a page with repeated markup. A third folds 4,200 editions that nest as
-  deeply as they can.
+- Speed. Three scripts run the commands on 500 editions in a few seconds, for a page with 400
+  sentences, one with values, and one with repeated markup. A fourth folds 4,200 editions that nest
+  as deeply as they can.
