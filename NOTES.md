@@ -1,7 +1,11 @@
 # Notes
 
 ## Open questions about the spec
-None.
+- **Should `set` mend the conditions when a trait that they test changes?** Say the source has
+  `{if country = ukk}`, and I set those editions' country to `uk`. If the text stayed as I wrote it,
+  as the ticket asks, they would lose their passage, or the source couldn't be read at all. That
+  breaks rules 1 and 2, so today such a `set` is refused, and I correct the table and the conditions
+  together in an editor. The other way to keep those rules is to let `set` rewrite conditions.
 
 ## Rules that must always hold
 1. Expanding the source for any edition that I supplied gives back its copy, byte for byte,
@@ -19,6 +23,9 @@ None.
    tag stands, and no other edition's text changes. So no condition tests a value column.
 8. `add`, `retire` and `simplify` never turn an earlier edition's value tag into plain text, or its
    plain text into a tag.
+9. `set` gives every chosen edition the value in that column. No other cell changes, the rows and
+   columns keep their order, and all that follows the `---` line stays as I wrote it.
+10. A `set` that's refused or interrupted never leaves the source half changed.
 
 ## Other rules
 - A title can be one edition, or a magazine with several. The `title` column is optional, and an
@@ -48,6 +55,11 @@ None.
 - The commands nest choices at most 4,000 deep, and write any deeper ones side by side.
 - `retire` refuses an unknown name, a `--where` that fits nobody, retiring every edition, and a name
   that means different editions as a title and as an edition.
+- `set` refuses the same choices, but for choosing every edition.
+- `set` refuses a trait that would change an edition's text or its value tags, or leave a condition
+  naming a value that no edition has. It may leave a branch that nobody reaches, if no text changes.
+- `set` looks for line breaks and control characters before it trims a value, so one at the end is
+  refused too. So is a value that isn't UTF-8. A tab is allowed.
 - An option can't be given twice. For two conditions, join them with `and` or `or` in one `--where`.
 - `add` needs a table with the source's columns, the same one first, and only new names.
 - A value tag has no blanks inside its braces. One that names no value column is refused even where
