@@ -67,11 +67,23 @@ pub fn parse(text: Str) -> Roster {
 fn next_row(edit reader: csv.Reader) -> List<Text>? {
   has_row = reader.next() catch e { fail Mistake { line: e.line, message: "{e.kind.message()}" } }
   if not has_row { return none }
-  if reader.row.any(cell => cell.bytes.any(byte => byte < ' ' and byte != '\t')) {
-    fail Mistake { line: reader.line, message: "a cell has a line break or a control character" }
+
+  var cells = List<Text>()
+  for text in reader.row {
+    cell = cell_from(text) else fail Mistake {
+      line: reader.line,
+      message: "a cell has a line break or a control character",
+    }
+
+    cells.push(cell)
   }
 
-  reader.row.map(cell => copy unicode.trim(cell))
+  cells
+}
+
+// Returns the text trimmed, or none if it has a character that no cell may hold.
+pub fn cell_from(text: Str) -> Text? {
+  if text.bytes.any(byte => byte < ' ' and byte != '\t') { none } else { unicode.trim(text) }
 }
 
 fn problem_with_columns(columns: [Text]) -> Text? {
@@ -197,6 +209,18 @@ pub fn Roster.without(self, rows: BitSet) -> Roster? {
 // The editions that aren't in these rows, in their order.
 pub spec fn editions_outside(editions: [Edition], rows: BitSet) -> [Edition] {
   range_list(0, editions.size).filter(row => not rows.has(row)).map(row => editions[row])
+}
+
+// Returns the roster with `cell` in this column of these rows.
+pub fn Roster.with_cells(self, rows: BitSet, column: Size, cell: Str) -> Roster {
+  require name_column < column < @columns.size
+
+  var editions = copy @editions
+  for row in 0..editions.size {
+    if rows.has(row) { editions[row].values[column] = cell }
+  }
+
+  Roster { columns: @columns, editions }
 }
 
 // Why two tables can't be joined.

@@ -46,6 +46,25 @@ test "leaving out rows keeps the others, in order" {
   expect roster.without(roster.all_rows()) is none
 }
 
+test "setting cells changes one column of the chosen rows" {
+  roster = parse("edition,x,y\na,1,2\nb,3,4\nc,5,6\n")
+  expect roster.with_cells(BitSet.of([0, 2]), 1, "7,8").to_csv()
+    == "edition,x,y\na,\"7,8\",2\nb,3,4\nc,\"7,8\",6\n"
+  expect roster.with_cells(roster.all_rows(), 2, "").to_csv() == "edition,x,y\na,1,\nb,3,\nc,5,\n"
+}
+
+test "a cell is trimmed, and has no control character but a tab" {
+  expect cell_from("\u{a0}\t a\tb ") == "a\tb"
+  expect cell_from(" ") == ""
+  expect cell_from(each("a\nb", "a\n", "\ra", "a\u{1b}")) is none
+}
+
+test "a cell that's set reads back the same" (text: Text) {
+  cell = cell_from(text) else return
+  roster = parse("edition,x,y\na,1,2\n").with_cells(BitSet.of([0]), each(1, 2), cell)
+  expect parse(roster.to_csv()) == roster
+}
+
 // Swapping two columns wouldn't tell an order from its inverse, so this rotates three.
 test "newcomers' traits go under their own headings" {
   roster = parse("edition,x,y,z\na,x1,y1,z1\n")
