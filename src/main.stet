@@ -3,6 +3,7 @@ import bitset { BitSet }
 import cli
 import io
 import system
+import ./cells
 import ./condition
 import ./folding
 import ./grammar { condition_at }
@@ -19,6 +20,8 @@ type Command =
   | add(source: cli.File, table: cli.File, folder: cli.File, Intake)  // add new editions
   | retire(source: cli.File, names: List<Text>, Retire)  // drop editions or titles from a source
   | simplify(source: cli.File, Output)  // rewrite a source's conditions
+  // put a value in one column of a source's table, for some editions or titles
+  | set(source: cli.File, column: Text, value: Text, names: List<Text>, SetCells)
 
 data Intake {
   out: cli.File?,                // write the source to this file, and not to standard output
@@ -39,6 +42,11 @@ data Retire {
   out: cli.File?,   // write the source to this file, and not to standard output
 }
 
+data SetCells {
+  matching: Text?,  // set it for the editions that meet this condition, too
+  out: cli.File?,   // write the source to this file, and not to standard output
+}
+
 type Extension = Text
   where not it.is_empty() and it[0] != '.' and not it.has('/'), "has to be a word such as html"
 
@@ -46,6 +54,7 @@ Command is cli.Cli
 Intake is cli.Cli { out as "-o --out FILE" }
 Output is cli.Cli { out as "-o --out FILE" }
 Retire is cli.Cli { matching as "--where CONDITION", out as "-o --out FILE" }
+SetCells is cli.Cli { matching as "--where CONDITION", out as "-o --out FILE" }
 Publish is cli.Cli { into as "--into FOLDER" }
 
 // Something is wrong with what the command was given.
@@ -70,6 +79,7 @@ spec fn is_stream(file: Path) -> Bool {
 
 // A source's text is only made where it's checked.
 claim never uses writer.write except [folding.compose]
+claim never uses writer.write_table except [folding.compose, cells.set]
 
 fn run(command: Command) {
   match command {
@@ -84,10 +94,18 @@ fn run(command: Command) {
       options.extension,
       options.out?.path(),
     )
-    :retire(file, names, options) =>
-      rewrite(file.path(), options.out?.path(), source => retire(source, names, options.matching))
+    :retire(file, names, options) => rewrite(
+      file.path(),
+      options.out?.path(),
+      (source, _) => retire(source, names, options.matching),
+    )
     :simplify(file, output) =>
-      rewrite(file.path(), output.out?.path(), source => folding.simplify(source))
+      rewrite(file.path(), output.out?.path(), (source, _) => folding.simplify(source))
+    :set(file, heading, value, names, options) => rewrite(
+      file.path(),
+      options.out?.path(),
+      (source, text) => set(source, text, heading, value, names, options.matching),
+    )
   }
 }
 
@@ -167,10 +185,14 @@ fn publish(source_file: Path, folder: Path, extension: Str) {
   }
 }
 
-fn rewrite(source_file: Path, out: Path?, change: fn(Source) -> Text fails Refusal) {
+// `change` gets the source, and the text that it was read from.
+fn rewrite(source_file: Path, out: Path?, change: fn(Source, Str) -> Text fails Refusal) {
   claim before deliver(target, _) { target == out and inputs_are_untouched() }
 
-  deliver(out, () => change(read_source(source_file)))
+  deliver(out, () => {
+    text = read_source_text(source_file)
+    change(parse_source(source_file, text), text)
+  })
 }
 
 // Saves or prints what `make` returns. Other runs can't replace the output while `make` runs, so
@@ -223,11 +245,42 @@ spec fn inputs_are_untouched() -> Bool {
 }
 
 fn retire(source: Source, names: [Text], matching: Text?) -> Text {
-  rows = rows_to_retire(names, matching, source.roster)
+  rows = chosen_rows(names, matching, source.roster)
   folding.retire(source, rows) else fail Refusal { message: "that would retire every edition" }
 }
 
-fn rows_to_retire(names: [Text], matching: Text?, editions: Roster) -> BitSet {
+fn set(
+  source: Source,
+  text: Str,
+  heading: Str,
+  value: Str,
+  names: [Text],
+  matching: Text?,
+) -> Text {
+  column = source.roster.column_named(heading)
+    else fail Refusal { message: "the table has no column '{heading}'" }
+
+  if column == roster.name_column {
+    fail Refusal { message: "'{heading}' names the editions, so it can't be set" }
+  }
+
+  cell = cell_for(heading, value)
+  rows = chosen_rows(names, matching, source.roster)
+  cells.set(text, source, rows, column, cell) catch harm {
+    fail Refusal { message: "setting '{heading}' {harm.message}" }
+  }
+}
+
+// In an argument, bytes that aren't UTF-8 are escaped, and the escapes mustn't get into a cell.
+fn cell_for(heading: Str, argument: Str) -> Text {
+  typed = system.raw_name_bytes(argument)
+  value = typed.utf8() else fail Refusal { message: "the value for '{heading}' isn't UTF-8 text" }
+  roster.cell_from(value) else fail Refusal {
+    message: "the value for '{heading}' has a line break or a control character",
+  }
+}
+
+fn chosen_rows(names: [Text], matching: Text?, editions: Roster) -> BitSet {
   // These are the editions that are named or meet the condition, and no others.
   claim if succeeds {
     every row, edition in editions.editions {
@@ -238,7 +291,7 @@ fn rows_to_retire(names: [Text], matching: Text?, editions: Roster) -> BitSet {
     }
   }
 
-  // An edition that has no title is only retired by its own name, or by the condition.
+  // An edition that has no title is only chosen by its own name, or by the condition.
   claim if succeeds and matching is none and editions.title_column() is some(column) {
     every row, edition in editions.editions {
       if result.has(row) and edition.values[column].is_empty() { names.has(edition.values[0]) }
@@ -330,9 +383,13 @@ fn protect_input(input: Path, out: Path?) {
   }
 }
 
-fn read_source(file: Path) -> Source {
-  contents = io.read(file)
-  text = contents.utf8() else fail io.error(file, :not_utf8)
+fn read_source(file: Path) -> Source { parse_source(file, read_source_text(file)) }
+
+fn read_source_text(file: Path) -> Text {
+  io.read(file).into_text() else fail io.error(file, :not_utf8)
+}
+
+fn parse_source(file: Path, text: Str) -> Source {
   reader.parse(text) catch mistake { fail refusal_for(file, mistake) }
 }
 

@@ -548,6 +548,7 @@ test "every command refuses a source in which an edition reaches a blank value" 
     "simplify page.src",
     "retire page.src ie",
     "add page.src new.csv copies",
+    "set page.src '$phone' 1800 ie",
   )
   with_tool(() => {
     write_file("page.src", "edition,$phone\nuk,0800 111 222\nie,\n---\nCall \{$phone} for help.\n")
@@ -571,4 +572,127 @@ test "values are brought into a source by folding its pages again, or by hand" w
     write_file("page.src", "{priced_table}---\n{by_hand}\n")
     expect run_command("simplify page.src") == CommandResult { stdout: priced_source }
   })
+}
+
+// ## Setting cells
+
+const phones_table = """
+  edition,title,country,region,$price,$phone
+  garden-uk,garden,uk,eurpoe,£48,0800 111 222
+  garden-ie,garden,ie,eurpoe,€60,1800 333 444
+  yachts-uk,yachts,uk,eurpoe,£54,0800 111 222
+  yachts-us,yachts,us,america,$70,1-800-555-0100
+
+  """
+
+const phones_source = phones_table + """
+  ---
+  A year costs \{$price}.
+  \{if country in (uk,ie)}
+    Call \{$phone} for help.
+  \{else}
+    Write to us for help.
+  \{end}
+
+  """
+
+// Runs `set` on a source, to print it and then to save it.
+fn expect_set(before: Str, arguments: Str, after: Str) {
+  write_file("page.src", before)
+  expect run_command("set page.src {arguments}") == CommandResult { stdout: after }
+  expect read_file("page.src") == before
+  expect run_command("set -o page.src page.src {arguments}") == CommandResult {}
+  expect read_file("page.src") == after
+}
+
+fn expect_set_refused(before: Str, arguments: Str, message: Str) {
+  write_file("page.src", before)
+  expect run_command("set page.src {arguments} -o page.src") == refused(message)
+  expect read_file("page.src") == before
+}
+
+test "set puts a value in the chosen rows, and changes nothing else" with scenarios {
+  (arguments, after) = each(
+    (
+      "'$phone' '0800 999 000' --where 'country = uk'",
+      phones_source.replace("0800 111 222", "0800 999 000"),
+    ),
+    (
+      "'$price' ' £1,200 ' yachts garden-uk",
+      phones_source.replace("£48", "$70").replace("£54", "$70").replace("$70", `"£1,200"`),
+    ),
+    ("region europe --where 'region = eurpoe'", phones_source.replace("eurpoe", "europe")),
+    ("'$phone' '' yachts-us", phones_source.replace("1-800-555-0100", "")),
+    ("'$price' £48 garden-uk", copy phones_source),
+    (`'$price' '"Free"' garden-uk`, phones_source.replace("£48", `"""Free"""`)),
+    ("'$price' -10% garden-uk", phones_source.replace("£48", "-10%")),
+    ("region -- --- yachts-us", phones_source.replace("america", "---")),
+  )
+  with_tool(() => expect_set(phones_source, arguments, after))
+}
+
+test "set can choose every edition" with scenarios {
+  with_tool(() => {
+    write_file("page.src", phones_source)
+    expect run_command("set page.src '$price' €65 garden --where 'title = yachts' -o page.src")
+      == CommandResult {}
+    expect run_command("expand page.src yachts-uk")
+      == CommandResult { stdout: "A year costs €65.\n  Call 0800 111 222 for help.\n" }
+  })
+}
+
+test "set writes the table anew, and the rest as it was written" with scenarios {
+  body = "\r\n\{if  edition = a }A.\{if edition = b}Nobody.\{end}\{}\{end}\r\n---\n\{\{ A."
+  with_tool(() => {
+    expect_set(
+      "\u{feff}edition , x\r\n\r\n\"a\", 1\r\nb,2\r\n --- \r\n{body}",
+      "x 3 b",
+      "edition,x\na,1\nb,3\n---\n{body}",
+    )
+    expect_set("edition,x\na,1\n---", "x 2 a", "edition,x\na,2\n---\n")
+  })
+}
+
+test "set refuses a wrong column, value or choice" with scenarios {
+  (arguments, message) = each(
+    ("Region europe garden", "the table has no column 'Region'"),
+    ("phone 0800 garden", "the table has no column 'phone'"),
+    ("region 'eu\nrope' garden", "the value for 'region' has a line break or a control character"),
+    ("region 'europe\r' garden", "the value for 'region' has a line break or a control character"),
+    ("region '\u{1b}' garden", "the value for 'region' has a line break or a control character"),
+    ("region europe", "name an edition or a title, or use --where"),
+    ("region europe garden boats", "no edition or title is called 'boats'"),
+    ("region europe --where region=europe", "--where: no edition has 'europe' as its region"),
+    (
+      "region europe --where 'title=garden and country=us'",
+      "--where: no edition meets the condition",
+    ),
+    (
+      "'$price' £5 --where '$price = £48'",
+      "--where: a condition can't test the value column '$price'",
+    ),
+  )
+  with_tool(() => expect_set_refused(phones_source, arguments, message))
+}
+
+test "set refuses the first column, whatever it's called" with scenarios {
+  with_tool(
+    () => expect_set_refused(
+      phones_source.replace("edition,", "code,"),
+      "code garden-gb garden-uk",
+      "'code' names the editions, so it can't be set",
+    )
+  )
+}
+
+test "set refuses a blank value that an edition reaches, and gives the tag's line" with scenarios {
+  blank = each("''", "' '")
+  (gap, line) = each(("", 9), ("\n\n", 11))
+  with_tool(
+    () => expect_set_refused(
+      gap + phones_source,
+      "'$phone' {blank} yachts",
+      "setting '$phone' would break line {line}: 'yachts-uk' reaches this tag, but its $phone is blank",
+    )
+  )
 }

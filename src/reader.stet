@@ -85,6 +85,13 @@ fn mistake_at(text: Str, offset: Size, message: Str) -> Mistake {
   Mistake { line: scan.position(text, offset).line, message }
 }
 
+// Returns all that follows the line of `---`, in a source that has been accepted.
+pub fn text_below_table(text: Str) -> Text {
+  var input = scan.new(text)
+  _ = read_table(edit input) catch _ { panic("a source has a line of ---") }
+  input.rest
+}
+
 fn read_table(edit input: scan.Scanner) -> Text {
   claim if succeeds { input.rest.bytes == body_of(old input.rest) }
 

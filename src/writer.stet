@@ -5,11 +5,14 @@ import ./roster { Roster }
 import ./source { Branch, Node, Source }
 
 pub fn write(source: Source) -> Text {
-  var page = Page { text: "{source.roster.to_csv()}{roster.end_marker}\n" }
+  var page = Page { text: write_table(source.roster) }
   page.add_nodes(source.body, source.roster, 0)
   page.protect_line()
   page.text
 }
+
+// The top of a source, with its line of `---`.
+pub fn write_table(editions: Roster) -> Text { "{editions.to_csv()}{roster.end_marker}\n" }
 
 // What the unfinished line holds.
 type Line = nothing | padding | lone_tag | mixed

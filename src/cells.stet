@@ -1,0 +1,23 @@
+// Sets cells in a source's table, and leaves the text below it as the editor wrote it.
+import bitset { BitSet }
+import ./reader
+import ./source { Source }
+import ./writer
+
+// The harm that setting the cells would do to the source.
+pub data Harm { message: Text }
+
+// `source` is what was read from `text`. The new source is read back and checked before anyone gets
+// it.
+pub fn set(text: Str, source: Source, rows: BitSet, column: Size, cell: Str) -> Text {
+  roster = source.roster.with_cells(rows, column, cell)
+  written = writer.write_table(roster) + reader.text_below_table(text)
+  after = reader.parse(written) catch mistake {
+    // The editor's own table may take more lines than the new one.
+    line = mistake.line + text.count("\n") - written.count("\n")
+    fail Harm { message: "would break line {line}: {mistake.message}" }
+  }
+
+  if after.roster != roster { panic("the new source failed its check") }
+  written
+}
