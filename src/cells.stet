@@ -1,7 +1,7 @@
 // Sets cells in a source's table, and leaves the text below it as the editor wrote it.
 import bitset { BitSet }
 import ./reader
-import ./source { Source }
+import ./source { Source, expansion_of }
 import ./writer
 
 // The harm that setting the cells would do to the source.
@@ -19,5 +19,16 @@ pub fn set(text: Str, source: Source, rows: BitSet, column: Size, cell: Str) -> 
   }
 
   if after.roster != roster { panic("the new source failed its check") }
+
+  for row, edition in roster.editions {
+    // A new value is meant to show at its tags. A new trait mustn't show at all.
+    model = if roster.is_value_column(column) { edition } else { source.roster.editions[row] }
+    if expansion_of(after.body, edition) != expansion_of(source.body, model) {
+      fail Harm {
+        message: "would change the text of '{edition.name()}', as a condition tests that column",
+      }
+    }
+  }
+
   written
 }

@@ -696,3 +696,52 @@ test "set refuses a blank value that an edition reaches, and gives the tag's lin
     )
   )
 }
+
+test "set refuses a trait that would change an edition's text" with scenarios {
+  (arguments, name) = each(("us garden-uk", "garden-uk"), ("gb yachts-uk", "yachts-uk"))
+  with_tool(
+    () => expect_set_refused(
+      phones_source,
+      "country {arguments}",
+      "setting 'country' would change the text of '{name}', as a condition tests that column",
+    )
+  )
+}
+
+test "set refuses a trait that would turn a value tag into plain text" with scenarios {
+  with_tool(
+    () => expect_set_refused(
+      "edition,x,$price\na,1,£5\nb,1,£5\n---\n" + `{if x = 1}{$price}{else}£5{end}`,
+      "x 2 b",
+      "setting 'x' would change the text of 'b', as a condition tests that column",
+    )
+  )
+}
+
+test "set refuses a trait that would leave a source that can't be read" with scenarios {
+  with_tool(() => {
+    expect_set_refused(
+      phones_source,
+      "country uk garden-ie",
+      "setting 'country' would break line 8: no edition has 'ie' as its country",
+    )
+    expect_set_refused(
+      phones_source.replace("1-800-555-0100", ""),
+      "country uk yachts-us",
+      "setting 'country' would break line 9: 'yachts-us' reaches this tag, but its $phone is blank",
+    )
+  })
+}
+
+test "set takes a trait that a condition tests, if every edition keeps its text" with scenarios {
+  with_tool(() => {
+    expect_set(phones_source, "country usa yachts-us", phones_source.replace(",us,", ",usa,"))
+    expect_set(
+      phones_source,
+      "country ie yachts-uk",
+      phones_source.replace("yachts,uk", "yachts,ie"),
+    )
+    alike = `{if x = 1}A.{else}A.{end}`
+    expect_set("edition,x\na,1\nb,2\n---\n{alike}", "x 1 b", "edition,x\na,1\nb,1\n---\n{alike}")
+  })
+}
