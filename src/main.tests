@@ -260,6 +260,7 @@ table Concurrent | arguments: Str {
   retire_edition | "retire page.src garden-us -o ./page.src"
   add            | "add page.src new.csv copies -o page.src"
   simplify       | "simplify page.src -o page.src"
+  set            | "set page.src country gb --where country=uk -o page.src"
   fold           | "fold editions.csv copies -o page.src"
   replace        | "simplify garden.src -o page.src"
   expand         | "expand page.src garden-us"
@@ -346,6 +347,7 @@ const replacements: List<Text> = [
   "simplify page.src -o page.src",
   "fold editions.csv copies -o page.src",
   "simplify garden.src -o page.src",
+  "set page.src country gb --where country=uk -o page.src",
 ]
 
 fn with_sources(scene: fn()) {
@@ -743,5 +745,19 @@ test "set takes a trait that a condition tests, if every edition keeps its text"
     )
     alike = `{if x = 1}A.{else}A.{end}`
     expect_set("edition,x\na,1\nb,2\n---\n{alike}", "x 1 b", "edition,x\na,1\nb,1\n---\n{alike}")
+  })
+}
+
+test "of three cells that are set at once, none is lost" with scenarios {
+  with_tool(() => {
+    write_file("page.src", "edition,x\na,\nb,\nc,\n---\nHi")
+    names: List<Text> = ["a", "b", "c"]
+    sim.set_max_delay(4s)
+    outcomes = simulate(
+      only: [],
+      () => tasks.map(names, name => run_command("set page.src x {name} {name} -o page.src")),
+    )
+    expect outcomes.all(outcome => outcome == CommandResult {})
+    expect read_file("page.src") == "edition,x\na,a\nb,b\nc,c\n---\nHi"
   })
 }

@@ -17,3 +17,8 @@ awk 'BEGIN {
 "$PROGRAM" fold editions.csv copies -o page.src
 "$PROGRAM" publish page.src --into pages
 diff -r pages copies
+
+# Setting a trait checks every edition's text, at that depth too.
+sed '1s/$/,x/; 2,4201s/$/,1/' page.src > trait.src
+"$PROGRAM" set trait.src x 2 --where 'x = 1' -o trait.src
+sed '1s/$/,x/; 2,4201s/$/,2/' page.src | cmp - trait.src

@@ -9,6 +9,7 @@ printf 'edition\na\n' > a.csv
 printf 'edition\nb\n' > b.csv
 printf 'edition\na\n---\nA.\n' > one.src
 printf 'edition\na\nb\n---\nA.\n' > two.src
+printf 'edition,x\na,1\n---\nA.\n' > trait.src
 
 ln -s /dev/stdout to-stdout
 ln -s to-stdout to-link
@@ -29,7 +30,7 @@ expect_text_in() {
 }
 
 for command in 'fold a.csv copies' 'expand one.src a' 'add one.src b.csv copies' \
-    'retire two.src b' 'simplify two.src'; do
+    'retire two.src b' 'simplify two.src' 'set trait.src x 2 a'; do
   "$PROGRAM" $command > expected
   for out in /dev/stdout to-stdout to-link to-descriptor; do
     expect_text_in $out stdout

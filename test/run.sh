@@ -19,3 +19,11 @@ diff -r pages "$example/copies"
 tail -n +4 last.src | cmp - "$example/copies/yachts-uk.txt"
 
 "$PROGRAM" --help | grep -q usage
+
+# A value that isn't UTF-8, here a Latin-1 pound sign, is refused.
+printf 'edition,$price\na,5\n---\n' > priced.src
+status=0
+"$PROGRAM" set priced.src '$price' "$(printf '\2436')" a > printed 2> message || status=$?
+[ $status = 1 ]
+[ ! -s printed ]
+grep -qF "the value for '\$price' isn't UTF-8" message

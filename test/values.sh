@@ -41,7 +41,12 @@ expect_each_once
 
 # A new price reaches its own edition, and no other.
 sed '/^t2-r1,/s/£21\.99/£25/' page.src > dearer.src
+"$PROGRAM" set page.src '$price' £25 t2-r1 | cmp - dearer.src
 "$PROGRAM" publish dearer.src --into pages
 sed 's/£21\.99/£25/g' copies/t2-r1.txt > dearer.txt
 mv dearer.txt copies/t2-r1.txt
 diff -r pages copies
+
+# One command gives a phone number to hundreds of editions.
+"$PROGRAM" set page.src '$phone' '0800 999 000' --where 'region != r1' -o moved.src
+sed '/^t[0-9]*-r1,/!s/0800 111 [0-9]*$/0800 999 000/' page.src | cmp - moved.src
