@@ -1,7 +1,9 @@
 // Sets cells in a source's table, and leaves the text below it as the editor wrote it.
 import bitset { BitSet }
+import ./condition { row_of }
+import ./grammar { body_of, meaning_of }
 import ./reader
-import ./source { Source, expansion_of }
+import ./source { Source, expansion_of, tags_for, text_for }
 import ./writer
 
 // The harm that setting the cells would do to the source.
@@ -10,6 +12,37 @@ pub data Harm { message: Text }
 // `source` is what was read from `text`. The new source is read back and checked before anyone gets
 // it.
 pub fn set(text: Str, source: Source, rows: BitSet, column: Size, cell: Str) -> Text {
+  // The file has the new table, and then the same bytes as before.
+  claim if succeeds {
+    roster = source.roster.with_cells(rows, column, cell)
+    result.bytes == writer.write_table(roster).bytes + body_of(text)
+      and reader.parse(result) returns after
+      and after.roster == roster
+  }
+
+  // A new value is all that differs in an edition's text, and a new trait changes nothing there.
+  claim if succeeds and reader.parse(result) returns after {
+    every row, edition in after.roster.editions {
+      model = if source.roster.is_value_column(column) {
+        edition
+      } else {
+        source.roster.editions[row]
+      }
+
+      meaning_of(result, row_of(edition, after.roster)) == text_for(source.body, model)
+        and tags_for(after.body, edition, 0) == tags_for(source.body, model, 0)
+    }
+  }
+
+  // Whatever is set, an edition that wasn't chosen keeps its row and its text.
+  claim if succeeds {
+    every row, edition in source.roster.editions {
+      if not rows.has(row) {
+        meaning_of(result, row_of(edition, source.roster)) == text_for(source.body, edition)
+      }
+    }
+  }
+
   roster = source.roster.with_cells(rows, column, cell)
   written = writer.write_table(roster) + reader.text_below_table(text)
   after = reader.parse(written) catch mistake {

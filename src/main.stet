@@ -257,6 +257,21 @@ fn set(
   names: [Text],
   matching: Text?,
 ) -> Text {
+  // Each chosen edition gets the value under this heading, and no other cell changes.
+  claim if succeeds {
+    reader.parse(result) returns after
+      and after.roster.columns == source.roster.columns
+      and after.roster.editions.size == source.roster.editions.size
+      and every row, edition in source.roster.editions {
+        every at, before in edition.values {
+          is_set = source.roster.columns[at] == heading
+            and is_chosen(edition, names, matching, source.roster)
+          after.roster.editions[row].values[at]
+            == if is_set { cell_for(heading, value) } else { before }
+        }
+      }
+  }
+
   column = source.roster.column_named(heading)
     else fail Refusal { message: "the table has no column '{heading}'" }
 
@@ -284,10 +299,7 @@ fn chosen_rows(names: [Text], matching: Text?, editions: Roster) -> BitSet {
   // These are the editions that are named or meet the condition, and no others.
   claim if succeeds {
     every row, edition in editions.editions {
-      result.has(row)
-        == ((any name in names { is_called(edition, name, editions) })
-          or (matching is some(text)
-            and condition_at(text, condition.row_of(edition, editions)).holds))
+      result.has(row) == is_chosen(edition, names, matching, editions)
     }
   }
 
@@ -313,6 +325,11 @@ fn chosen_rows(names: [Text], matching: Text?, editions: Roster) -> BitSet {
   }
 
   rows
+}
+
+spec fn is_chosen(edition: Edition, names: [Text], matching: Text?, editions: Roster) -> Bool {
+  (any name in names { is_called(edition, name, editions) })
+    or (matching is some(text) and condition_at(text, condition.row_of(edition, editions)).holds)
 }
 
 // The name is the edition's own, or its title's. A blank cell is no title.

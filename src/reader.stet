@@ -87,6 +87,8 @@ fn mistake_at(text: Str, offset: Size, message: Str) -> Mistake {
 
 // Returns all that follows the line of `---`, in a source that has been accepted.
 pub fn text_below_table(text: Str) -> Text {
+  claim result.bytes == body_of(text)
+
   var input = scan.new(text)
   _ = read_table(edit input) catch _ { panic("a source has a line of ---") }
   input.rest

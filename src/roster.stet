@@ -214,6 +214,12 @@ pub spec fn editions_outside(editions: [Edition], rows: BitSet) -> [Edition] {
 // Returns the roster with `cell` in this column of these rows.
 pub fn Roster.with_cells(self, rows: BitSet, column: Size, cell: Str) -> Roster {
   require name_column < column < @columns.size
+  claim result.columns == @columns and result.editions.size == @editions.size
+  claim every row, edition in @editions {
+    every at, before in edition.values {
+      result.editions[row].values[at] == if rows.has(row) and at == column { cell } else { before }
+    }
+  }
 
   var editions = copy @editions
   for row in 0..editions.size {
