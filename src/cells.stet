@@ -34,7 +34,7 @@ pub fn set(text: Str, source: Source, rows: BitSet, column: Size, cell: Str) -> 
     }
   }
 
-  // Whatever is set, an edition that wasn't chosen keeps its row and its text.
+  // Whatever is set, an edition that wasn't chosen keeps its text.
   claim if succeeds {
     every row, edition in source.roster.editions {
       if not rows.has(row) {

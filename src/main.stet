@@ -20,7 +20,7 @@ type Command =
   | add(source: cli.File, table: cli.File, folder: cli.File, Intake)  // add new editions
   | retire(source: cli.File, names: List<Text>, Retire)  // drop editions or titles from a source
   | simplify(source: cli.File, Output)  // rewrite a source's conditions
-  // put a value in one column of a source's table, for some editions or titles
+  // set a cell for some editions or titles
   | set(source: cli.File, column: Text, value: Text, names: List<Text>, SetCells)
 
 data Intake {
@@ -94,18 +94,12 @@ fn run(command: Command) {
       options.extension,
       options.out?.path(),
     )
-    :retire(file, names, options) => rewrite(
-      file.path(),
-      options.out?.path(),
-      (source, _) => retire(source, names, options.matching),
-    )
+    :retire(file, names, options) =>
+      rewrite(file.path(), options.out?.path(), source => retire(source, names, options.matching))
     :simplify(file, output) =>
-      rewrite(file.path(), output.out?.path(), (source, _) => folding.simplify(source))
-    :set(file, heading, value, names, options) => rewrite(
-      file.path(),
-      options.out?.path(),
-      (source, text) => set(source, text, heading, value, names, options.matching),
-    )
+      rewrite(file.path(), output.out?.path(), source => folding.simplify(source))
+    :set(file, heading, value, names, options) =>
+      set_cells(file.path(), heading, value, names, options.matching, options.out?.path())
   }
 }
 
@@ -185,13 +179,25 @@ fn publish(source_file: Path, folder: Path, extension: Str) {
   }
 }
 
-// `change` gets the source, and the text that it was read from.
-fn rewrite(source_file: Path, out: Path?, change: fn(Source, Str) -> Text fails Refusal) {
+fn rewrite(source_file: Path, out: Path?, change: fn(Source) -> Text fails Refusal) {
+  claim before deliver(target, _) { target == out and inputs_are_untouched() }
+
+  deliver(out, () => change(read_source(source_file)))
+}
+
+fn set_cells(
+  source_file: Path,
+  heading: Str,
+  value: Str,
+  names: [Text],
+  matching: Text?,
+  out: Path?,
+) {
   claim before deliver(target, _) { target == out and inputs_are_untouched() }
 
   deliver(out, () => {
     text = read_source_text(source_file)
-    change(parse_source(source_file, text), text)
+    set(parse_source(source_file, text), text, heading, value, names, matching)
   })
 }
 
