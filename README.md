@@ -20,6 +20,8 @@ others are its traits, and one called `title` says which magazine it belongs to.
     ./editions retire page.src --where 'format = print'
     ./editions simplify page.src                  # new conditions, after you've edited by hand
 
+To change the table for many editions at once, see "Setting cells".
+
 Without `-o`, the result is printed. To change a source in place, use `-o` and not the shell's `>`.
 The exit code is 1 for a mistake in a table, a source or a name, and 2 for a wrong command line or a
 file that can't be read or written.
@@ -77,8 +79,9 @@ those is written once.
 
 ### Changing a price
 
-Edit the cell in the source's table, say from `£48` to `£52`, and publish again:
+Set the cell in the source's table, say from `£48` to `£52`, and publish again:
 
+    ./editions set page.src '$price' '£52' garden-uk -o page.src
     ./editions publish page.src --into pages
 
 That edition's text changes wherever it has `{$price}`, and nothing else does. Then search the
@@ -121,6 +124,29 @@ The limits, all of which you can mend by editing the tags and running `simplify`
   Share it by hand, as in `Read {$name}{if title != hello}.{end} Buy it.`
 - **In scripts without spaces,** such as Chinese, Japanese and Thai, a value usually has a letter
   beside it, and isn't found there.
+
+## Setting cells
+
+`set` puts one value in one column, for as many editions as you choose:
+
+    editions set SOURCE COLUMN VALUE [NAMES...] [--where CONDITION] [-o FILE]
+    ./editions set page.src '$phone' '0800 999 000' --where 'country = uk' -o page.src
+
+- Editions are chosen as for `retire`, by their names, their titles and `--where`, from the table as
+  it was before. You can choose all of them.
+- COLUMN is any heading but the first, spelled exactly. Put one with a `$` in single quotes, or the
+  shell will replace it.
+- VALUE is one cell, without CSV quoting, and is trimmed. `''` makes the cell blank. If it looks
+  like an option, put `--` before it, and the real options before that.
+- The table and its `---` line are written as `simplify` writes them. The rest stays as it was.
+
+It refuses a value with a line break or a control character other than a tab, and a blank one for an
+edition that reaches that column's tag.
+
+**Setting a trait never changes an edition's text.** Since the conditions stay as they are, `set`
+refuses a trait that would give an edition other text or value tags, or leave a condition naming a
+value that no edition has. So if a misspelt country is in a condition too, replace it throughout the
+source in your editor, which corrects the table and the conditions together.
 
 ## What's written once
 
@@ -174,6 +200,10 @@ The limits:
   passages, in order.
 - `retire` drops just the editions that you named, by their own name or their title, and those that
   meet `--where`. The others keep their traits and their order.
+- In the source that `set` writes, the editions that you chose in that same way have the new cell in
+  that column. No other cell differs, and the rows and columns keep their order. It's the new table,
+  and then the very bytes that followed the old `---` line. That the table reads back as it should
+  is checked on every call, and making the cell from VALUE is only tested.
 - `add` keeps the earlier rows, and puts each of a newcomer's traits under its own heading. It
   refuses a valid table only if its headings differ, another one is first, or a name is taken.
 - A table has an edition, a value in every column of every row, and no heading or name twice.
@@ -191,23 +221,28 @@ with a panic and writes nothing. It's proved that none of the four can skip this
 source which passes it does keep those four rules. For an earlier edition, the text and the tags are
 those that it had before. That the check always passes is only tested.
 
+`set` reads its source back too. It checks that each edition has the text and the value tags that it
+had, but for a new value at its tags, and refuses if not. It's proved that a source which it returns
+keeps that rule.
+
 **Only tested:**
 - Reading and writing the table's CSV, finding its `title` and value columns, and refusing names
   that differ only in case within one table. The proofs start from the table as it was read.
 - Which sources, conditions and names are refused, as for a blank value, and that good ones are
-  accepted.
+  accepted. For `set`, drawn sources and changes are compared with a model.
 - Where `fold` and `add` put value tags. Drawn pages are compared with a slow model.
 - That each command passes the right files and names to the proved code, and saves what it returns.
-  Drawn histories of all six commands are compared with a plain list of editions.
-- The rules on what's written once, which are tried on drawn pages and sources through all four
-  commands that write a source.
+  Drawn histories of all the commands but `set` are compared with a plain list of editions.
+- The rules on what's written once, which are tried on drawn pages and sources through `fold`,
+  `add`, `retire` and `simplify`.
 - Where a sentence ends, as after a German or French quotation.
 - That conditions are short and prefer traits, and aren't nested too deeply to be read.
 - That a source is the old one or the new one after a crash, a power cut or a failing disk. Each of
-  the four commands is tried at each file operation, and so is each page that `publish` writes.
+  the five commands that write one is tried at each file operation, and so is each page that
+  `publish` writes.
 - That two or three commands on one source act as if they ran one after the other.
 - That a link can't lead an output onto an input, or out of the folder of copies.
 - That a command which works says nothing else, whether `-o` is a file, a stream or a link to one.
 - Speed. Three scripts run the commands on 500 editions in a few seconds, for a page with 400
   sentences, one with values, and one with repeated markup. A fourth folds 4,200 editions that nest
-  as deeply as they can.
+  as deeply as they can, and sets a trait for them all.
