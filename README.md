@@ -190,29 +190,29 @@ The limits:
 **Proved,** for every run that finishes:
 - If a source is accepted, expanding it gives each edition what its tests, tags and text mean, as
   described under "The source", with its own cell for each value tag. src/grammar.stet states that
-  meaning for the file's bytes, apart from the code that reads and writes them.
+  meaning, and shares no code with the program.
 - No condition in an accepted source, or in `--where`, tests a value column. So an edition whose
   values are changed gets the same text and tags as before, and only what those tags give it
   differs. That's proved of the source as it was read. Editing the file's table is only tested.
-- A condition that the program makes accepts all the editions that it was made for, and none of
-  those that it had to tell them from.
-- Once passages are marked with their editions, the nested conditions give each edition just its own
-  passages, in order.
+- Once the program has worked out which editions have each passage, the conditions that it makes
+  give each edition just its own passages, in order. Working that out and writing the conditions
+  down aren't proved, but the result is checked on every call.
 - `retire` drops just the editions that you named, by their own name or their title, and those that
   meet `--where`. The others keep their traits and their order.
 - In the source that `set` writes, the editions that you chose in that same way have the new cell in
-  that column. No other cell differs, and the rows and columns keep their order. It's the new table,
-  and then the very bytes that followed the old `---` line. That the table reads back as it should
-  is checked on every call, and making the cell from VALUE is only tested.
-- `add` keeps the earlier rows, and puts each of a newcomer's traits under its own heading. It
-  refuses a valid table only if its headings differ, another one is first, or a name is taken.
-- A table has an edition, a value in every column of every row, and no heading or name twice.
-- A file is only written by the library's call that replaces it whole while other runs wait. The
-  exceptions are an output that isn't a plain file, and a link that leads to standard output or
-  standard error, or that this call can't replace, such as /dev/fd/3.
-- Before `fold` or `add` reads the table or a copy, the disk has said that it isn't the output.
-  Before `expand` reads the source, or `publish` writes a page, it has said the same of the source.
-  That its answer is still right when the output is written is only tested.
+  that column. No other cell differs, the rows and columns keep their order, and all that follows
+  the `---` line is the same byte for byte. That the table reads back as it should is checked on
+  every call, and making the cell from VALUE is only tested.
+- `add` keeps the earlier rows, and puts each of a newcomer's cells under its own heading. It joins
+  any two valid tables that have the same headings, the same first column and no name in common,
+  whatever its case.
+- A table has at least one edition, and no heading or name twice. Each row has a cell in every
+  column, though it may be blank.
+- A file is replaced whole, while other runs wait their turn to write it. That goes for one file at
+  a time, so not for `publish`'s pages as a set. It doesn't go for a pipe or a device, or for a link
+  that leads to standard output or standard error or can't be replaced, such as /dev/fd/3.
+- `fold` and `add` make sure that the output isn't the table or a copy. `expand` and `publish` make
+  sure that it isn't the source. That this still holds at the moment of writing is only tested.
 
 **Checked on every call.** Before `fold`, `add`, `retire` or `simplify` writes a source, it reads it
 back, and checks that it has the right table, that each edition expands to its text byte for byte,
@@ -240,7 +240,9 @@ keeps that rule.
 - That a source is the old one or the new one after a crash, a power cut or a failing disk. Each of
   the five commands that write one is tried at each file operation, and so is each page that
   `publish` writes.
-- That two or three commands on one source act as if they ran one after the other.
+- That two or three commands on one source act as if they ran one after the other. That isn't tested
+  for `publish`, and doesn't hold for it today: one that's held up can put old text over a later
+  one's pages. So let each `publish` finish before you start the next.
 - That a link can't lead an output onto an input, or out of the folder of copies.
 - That a command which works says nothing else, whether `-o` is a file, a stream or a link to one.
 - Speed. Three scripts run the commands on 500 editions in a few seconds, for a page with 400
