@@ -71,3 +71,74 @@ README.md or NOTES.md names each of these gaps. I tried them, and they could hur
   once, so a correction can miss an edition. With the table's rows swapped, the sentence is shared.
 - **A link to the source can double it.** `set link '$price' 11 a -o link >> page.src`, where `link`
   leads to page.src, exits with 0 and adds the whole new source to the end of the old one.
+
+## 2027-01-09, a second review of the same code (3e76e84)
+
+The code hasn't changed, so the bugs and gaps above still stand.
+
+### What I tried
+- 8,000 drawn pages made from known rules on traits, to see if `fold` finds such rules again. All
+  but 19 got conditions on traits alone. Then 8,000 pages in which each country's editions have
+  identical copies, which gave bug 1.
+- 3,000 drawn histories of `fold`, `add`, `retire` and `simplify`, on pages of up to 1,200 sentences
+  with markup and swaps, with a `publish` after each step. Every page was exact, and no single
+  sentence was written twice outside README.md's limits.
+- About 30 large shapes, such as price lists, lists of shops, minified HTML, and 5,000 editions.
+- Tables as spreadsheets save them, odd names for editions and folders, values that begin with a
+  dash, inputs from pipes, a full or closed output, and four signals during a rewrite. An edit by
+  hand and a `set` through a link, both made during a slow `retire`, were kept.
+
+### Bugs, worst first
+
+**1. Editions with identical copies are put in different branches, by tests on their titles.**
+- Input: the columns `edition,title,country`, and the rows garden-uk, garden-ie, garden-us,
+  yachts-uk, yachts-ie and yachts-us, in that order. Both titles have the very same copy in each
+  country. With `/` for a line break, those are:
+
+      uk: C. / * * * / D.
+      ie: A. / * * * / B. / * * * / D.
+      us: A. / * * * / B. / * * * / C.
+
+- Right: conditions on `country` alone, as `fold` gives for just the three garden rows. SPEC.md
+  prefers "short tests on traits to lists of titles", and no text here depends on the title.
+  README.md lets the pairing of dividers be a guess, but doesn't say that the same copy gets two.
+- Seen: `fold` writes `{if country = us or title = yachts}` around one divider, and
+  `{if country = uk or title = garden}` around another. The texts are exact, but a change to the
+  divider after "B." now reaches one Irish edition and misses the other. Adding the yachts rows to
+  the garden source gives the same, and `simplify` doesn't mend it. It even writes these tests into
+  a source that had just one `{if country = …}` around each of the three copies.
+- How often: I drew pages of `<p>` / sentence / `</p>` that depend only on the country. Titles were
+  tested in 29 of 40 sources with 12 titles, 5 countries and 30 paragraphs, and in 39 of 40 with 50,
+  10 and 60. It can happen to ordinary sentences too, if the countries disagree about their order.
+
+**2. `fold` and `retire` take minutes on a short price list, if the table has many traits.**
+- Input: 500 editions with 15 traits, each with 30 lines whose prices don't follow the traits.
+  That's 310 KB of copies. After making the folder `c`, run this in Python, and then
+  `fold t.csv c -o page.src` and `retire page.src e1`:
+
+      import random
+      r = random.Random(1)
+      with open('t.csv', 'w') as table:
+          table.write('edition,title' + ''.join(f',trait{j}' for j in range(15)) + '\n')
+          for e in range(500):
+              traits = ''.join(f',v{r.randrange(3)}' for _ in range(15))
+              table.write(f'e{e},t{e // 10}{traits}\n')
+              with open(f'c/e{e}.txt', 'w') as copy:
+                  copy.writelines(f'Offer {i} costs £{r.randrange(20, 60)}.\n' for i in range(30))
+
+- Right: a few seconds, as README.md gives for 500 editions. The owner has accepted the time for
+  editions that each have their own sentences, but with this table and prices of their own they take
+  0.7 s. It isn't the first review's bug 2 either, since all editions agree on the order.
+- Seen: 185 s for `fold` and 169 s for `retire`, with no sign of progress. `fold` takes 84 s with 10
+  traits, 32 s with 5 and 8 s with 2. With 10 traits, 250 editions take 21 s, and 100 take 2 s.
+
+### For the owner to decide
+NOTES.md names both of these gaps. I tried them, and they could hurt.
+- **One copy with Windows line endings puts a condition on every line.** Fold two copies that differ
+  only in that. Each line ends in `{if edition = a}`, and the other branch holds an invisible CR. If
+  an editor then evens out the source's line endings, those editions' pages change too. Should
+  `fold` and `add` warn?
+- **Text that no edition reaches yet is dropped without a word.** With only `uk` and `us` in the
+  table, write `{if country = uk}A.{elif country = us}B.{else}Ask for our overseas rates.{end}`.
+  `simplify` and `add` remove the last sentence, and with `-o` it's gone. SPEC.md asks for that only
+  after a title is retired. Should they say what they drop?
