@@ -761,3 +761,37 @@ test "of three cells that are set at once, none is lost" with scenarios {
     expect read_file("page.src") == "edition,x\na,a\nb,b\nc,c\n---\nHi"
   })
 }
+
+// ## Publishing beside other commands
+
+const yearly_source = "edition,title,$price\na,g,£48\nb,g,£48\n---\nA year costs \{$price}.\n"
+
+fn expect_pages_at(price: Str) {
+  for name in ["a", "b"] {
+    expect read_file("pages/{name}.txt") == "A year costs {price}.\n"
+  }
+}
+
+test "a publish that's held up doesn't put the old price back" with scenarios {
+  operation = each(1..=60)
+  with_tool(() => {
+    write_file("page.src", yearly_source)
+    (earlier, later) = sim.pause_at_file_operation(
+      operation,
+      5s,
+      () => run_command("publish page.src --into pages"),
+      _ => {
+        expect run_command("set page.src '$price' £52 g -o page.src") == CommandResult {}
+        run_command("publish page.src --into ./pages/")
+      },
+    )
+
+    // That's more operations than there are, so none is left out.
+    if operation == 60 { expect later is none }
+    expect earlier == CommandResult {}
+    if later is some(outcome) {
+      expect outcome == CommandResult {}
+      expect_pages_at("£52")
+    }
+  })
+}
