@@ -165,6 +165,14 @@ fn publish(source_file: Path, folder: Path, extension: Str) {
   claim never uses files except [files.read, io.make_folders, io.update]
   claim before io.update(target, _, _, _) { differs_from(source_file, target) }
 
+  // Pages are only written during the folder's turn, from a source that was read in that turn. Only
+  // one that can't be read twice may be older.
+  claim before io.update(_, _, _, _) {
+    io.lock returned _
+      and (is_read_once(source_file) returned true
+        or after io.lock(_, _, _) returned _ { read_source(source_file) returned _ })
+  }
+
   source = read_source(source_file)
   files = copy_files(source.roster, folder, extension)
   for file in files { protect_input(source_file, file) }
@@ -233,6 +241,8 @@ fn deliver(out: Path?, make: readonly fn() -> Text fails Refusal | io.Error) {
   text = make()
   io.save_or_print(out, add => add(text))
 }
+
+fn is_read_once(file: Path) -> Bool { not (io.stat(file) is some(stat) and stat.kind is :file) }
 
 fn is_link(file: Path) -> Bool { io.stat_no_follow(file) is some(stat) and stat.kind is :link }
 

@@ -795,3 +795,52 @@ test "a publish that's held up doesn't put the old price back" with scenarios {
     }
   })
 }
+
+// What an editor does before she publishes again, and the source that she then publishes.
+table Correction | arguments: Str                             | source: Str {
+  set            | "set page.src '$price' £52 b -o page.src"  | "page.src"
+  retire         | "retire page.src a -o page.src"            | "page.src"
+  replace        | "fold editions.csv copies -o page.src"     | "page.src"
+  branch         | "set page.src '$price' £52 g -o other.src" | "other.src"
+}
+
+test "the later publish's pages stay, wherever the earlier one is paused or killed" with scenarios {
+  set_time_limit(120s)
+  (correction, operation) = (each(Correction.all), each(1..=60))
+  (has_folder, is_killed) = (each(false, true), each(false, true))
+  with_tool(() => {
+    write_file("page.src", yearly_source)
+    if has_folder { write_file("pages/retired.txt", "Old.") }
+    (_, later) = sim.pause_at_file_operation(
+      operation,
+      5s,
+      () => run_command("publish page.src --into pages"),
+      earlier => {
+        has_begun = read_file("pages/a.txt") is not none
+        if is_killed { sim.kill(earlier) }
+        expect run_command(correction.arguments) == CommandResult {}
+        expect run_command("publish {correction.source} --into pages") == CommandResult {}
+        has_begun
+      },
+    )
+
+    // Of two sources, either may go first until one has begun.
+    has_begun = later else return
+    if correction is :branch and not (has_begun or is_killed) { return }
+
+    source = reader.parse(read_file(correction.source) else panic("it was published"))
+    for edition in source.roster.editions {
+      expect read_file("pages/{edition.name()}.txt") == source.expand(edition)
+    }
+  })
+}
+
+test "a publish that's refused makes no folder" with scenarios {
+  with_tool(() => {
+    write_file("broken.src", table_text)
+    expect run_command("publish broken.src --into pages").exit_code == 1
+    write_file("pages", "A file can have that name.")
+    expect run_command("publish broken.src --into pages").exit_code == 1
+    expect run_command("publish page.src --into pages").exit_code == 2
+  })
+}

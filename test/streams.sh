@@ -1,5 +1,5 @@
 #!/bin/sh
-# Gives $PROGRAM outputs that can't be replaced, and have to be written as they are.
+# Gives $PROGRAM outputs that can't be replaced, and a source that can only be read once.
 set -eu
 printf 'edition\na\n---\nA.\n' > page.src
 
@@ -22,3 +22,13 @@ timeout 30 cat pipe > got &
 "$PROGRAM" simplify page.src -o pipe
 wait
 cmp got page.src
+
+# A source that comes from a stream is published, whether or not the folder is there yet.
+for round in first second; do
+  cat page.src | "$PROGRAM" publish /dev/stdin --into piped
+  "$PROGRAM" publish /dev/stdin --into redirected < page.src
+  for folder in piped redirected; do
+    echo A. | cmp - $folder/a.txt
+    rm $folder/a.txt
+  done
+done
