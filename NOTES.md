@@ -26,6 +26,8 @@
 9. `set` gives every chosen edition the value in that column. No other cell changes, the rows and
    columns keep their order, and all that follows the `---` line stays as I wrote it.
 10. A `set` that's refused or interrupted never leaves the source half changed.
+11. An earlier `publish` never puts old text over a later one's pages. One may wait for another, but
+    a killed one doesn't block the next.
 
 ## Other rules
 - A title can be one edition, or a magazine with several. The `title` column is optional, and an
@@ -77,7 +79,9 @@
   out of the folder.
 - `publish` replaces one file at a time.
 - Commands that write the same file take turns, and each reads its inputs once its turn has come.
-  Only `publish` reads the source first, and then takes a turn for each page.
+- Runs of `publish` into one folder take turns for the whole folder, and each reads its source once
+  its turn has come. Only a source from a pipe is read before that, if the folder isn't there yet.
+  Runs that are both waiting may go in either order. One that's refused makes no folder.
 - An output that's a link to standard output or standard error is written as that stream, without a
   turn. So is a link to the file that the stream is redirected to.
 - A file that already has the right contents is left alone, and keeps its date.

@@ -29,6 +29,10 @@ file that can't be read or written.
 `publish` never deletes a file. After you retire an edition, you have to remove its page yourself,
 or it stays in the folder and misses later corrections.
 
+A `publish` waits while another is writing to the same folder, and then reads the source, so the
+pages that stay are the newest. `expand -o` doesn't wait like that, so a `publish` that's still
+running can replace a page that you've written with it.
+
 ## The source
 
 A source is the table, a line of `---`, and the text. You can edit both parts.
@@ -211,6 +215,8 @@ The limits:
 - A file is replaced whole, while other runs wait their turn to write it. That goes for one file at
   a time, so not for `publish`'s pages as a set. It doesn't go for a pipe or a device, or for a link
   that leads to standard output or standard error or can't be replaced, such as /dev/fd/3.
+- `publish` writes pages only once it has locked their folder, and reads the source after that,
+  unless it's one that can't be read twice, such as a pipe.
 - `fold` and `add` make sure that the output isn't the table or a copy. `expand` and `publish` make
   sure that it isn't the source. That this still holds at the moment of writing is only tested.
 
@@ -240,9 +246,9 @@ keeps that rule.
 - That a source is the old one or the new one after a crash, a power cut or a failing disk. Each of
   the five commands that write one is tried at each file operation, and so is each page that
   `publish` writes.
-- That two or three commands on one source act as if they ran one after the other. That isn't tested
-  for `publish`, and doesn't hold for it today: one that's held up can put old text over a later
-  one's pages. So let each `publish` finish before you start the next.
+- That two or three commands on one source, other than `publish`, act as if they ran one after the
+  other.
+- That a later `publish`'s pages stay, with an earlier one paused or killed at each file operation.
 - That a link can't lead an output onto an input, or out of the folder of copies.
 - That a command which works says nothing else, whether `-o` is a file, a stream or a link to one.
 - Speed. Three scripts run the commands on 500 editions in a few seconds, for a page with 400

@@ -61,7 +61,7 @@ Publish is cli.Cli { into as "--into FOLDER" }
 data Refusal { message: Text }
 
 // A file is only written by `io.update`, which replaces it whole while other runs wait their turn.
-claim never uses files except [files.read, io.save_or_print, io.update, io.make_folders]
+claim never uses files except [files.read, io.save_or_print, io.update, io.make_folders, io.lock]
 
 claim before io.save_or_print(out, _) {
   if out is some(file) { is_stream(file) }
@@ -162,7 +162,7 @@ fn expand(source_file: Path, name: Str, out: Path?) {
 }
 
 fn publish(source_file: Path, folder: Path, extension: Str) {
-  claim never uses files except [files.read, io.make_folders, io.update]
+  claim never uses files except [files.read, io.make_folders, io.lock, io.update]
   claim before io.update(target, _, _, _) { differs_from(source_file, target) }
 
   // Pages are only written during the folder's turn, from a source that was read in that turn. Only
@@ -173,11 +173,24 @@ fn publish(source_file: Path, folder: Path, extension: Str) {
         or after io.lock(_, _, _) returned _ { read_source(source_file) returned _ })
   }
 
-  source = read_source(source_file)
+  // A source that's refused mustn't leave a new folder behind.
+  var kept: Source? = none
+  if not (io.stat(folder) is some(stat) and stat.kind is :folder) {
+    tried = read_source(source_file)
+    if is_read_once(source_file) { kept = tried }
+  }
+
+  io.make_folders(folder)
+  _turn = io.lock("{folder}/")
+  write_pages(kept else read_source(source_file), source_file, folder, extension)
+}
+
+fn write_pages(source: Source, source_file: Path, folder: Path, extension: Str) {
+  claim before io.update(target, _, _, _) { differs_from(source_file, target) }
+
   files = copy_files(source.roster, folder, extension)
   for file in files { protect_input(source_file, file) }
 
-  io.make_folders(folder)
   for row, edition in source.roster.editions {
     io.update(files[row], _ => {
       // The check above refuses before any page is written, but only this one is sure.
