@@ -762,6 +762,49 @@ test "of three cells that are set at once, none is lost" with scenarios {
   })
 }
 
+// ## An old value that's left as plain text
+
+fn warning(value: Str, names: Str) -> Text {
+  "editions: warning: the old $price, '{value}', is still plain text in {names}\n"
+}
+
+const crossed_source = """
+  edition,$price,$renewal
+  a,£48,£50
+  b,£40,£48
+  ---
+  \{if edition = b}
+  \{$price}
+  \{end}
+  £48
+  \{if edition = a}
+  \{$renewal}
+  \{end}
+
+  """
+
+test "set warns that an edition still has its old price" with scenarios {
+  with_tool(() => {
+    write_file("page.src", crossed_source)
+    (after, stderr) = (crossed_source.replace("a,£48", "a,£52"), warning("£48", "'a'"))
+    expect run_command("set page.src '$price' £52 a") == CommandResult { stdout: after, stderr }
+    expect run_command("set page.src '$price' £52 a -o page.src") == CommandResult { stderr }
+    expect read_file("page.src") == after
+  })
+}
+
+test "set warns of an old price that has letters beside it" with scenarios {
+  with_tool(() => {
+    text = "edition,country,$price\ngarden-jp,jp,4800円\ngarden-uk,uk,£48\n---\n"
+      + "\{if country = jp}\n年間4800円です。\n\{else}\nA year costs \{$price}.\n\{end}\n"
+    write_file("page.src", text)
+    expect run_command("set page.src '$price' 5200円 --where 'country = jp'") == CommandResult {
+      stdout: text.replace("jp,4800円", "jp,5200円"),
+      stderr: warning("4800円", "'garden-jp'"),
+    }
+  })
+}
+
 // ## Publishing beside other commands
 
 const yearly_source = "edition,title,$price\na,g,£48\nb,g,£48\n---\nA year costs \{$price}.\n"
