@@ -62,6 +62,9 @@
   naming a value that no edition has. It may leave a branch that nobody reaches, if no text changes.
 - `set` looks for line breaks and control characters before it trims a value, so one at the end is
   refused too. So is a value that isn't UTF-8. A tab is allowed.
+- `set` warns once it has written the source, with a line for each old value. It looks at the text as
+  it is after the change, so a digit that a tag puts beside a match counts, and a condition inside a
+  match doesn't.
 - An option can't be given twice. For two conditions, join them with `and` or `or` in one `--where`.
 - `add` needs a table with the source's columns, the same one first, and only new names.
 - A value tag has no blanks inside its braces. One that names no value column is refused even where

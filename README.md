@@ -88,8 +88,18 @@ Set the cell in the source's table, say from `£48` to `£52`, and publish again
     ./editions set page.src '$price' '£52' garden-uk -o page.src
     ./editions publish page.src --into pages
 
-That edition's text changes wherever it has `{$price}`, and nothing else does. Then search the
-source for `£48`, since a price that's plain text stays as it was.
+That edition's text changes wherever it has `{$price}`, and nothing else does. A price that's plain
+text stays as it was, so `set` warns on standard error if an edition whose cell it has changed still
+has the old value that way. It writes the source and exits with 0 all the same.
+
+    editions: warning: the old $price, '£48', is still plain text in 'garden-uk'
+
+The match has to be spelled exactly, and lie wholly outside the value tags. It can't have a digit
+beside it, or a `.` or `,` with a digit beyond, but letters are fine, as in `年間4800円です。`
+
+**Nothing else warns.** You aren't told of another spelling, such as `48 pounds`, of an edition whose
+cell was blank or hasn't changed, of another column's tag that gives the same price, or of a trait.
+Nor does any other command warn, so search the source yourself after you've edited a cell by hand.
 
 ### Bringing values into an existing source
 
@@ -236,7 +246,8 @@ keeps that rule.
   that differ only in case within one table. The proofs start from the table as it was read.
 - Which sources, conditions and names are refused, as for a blank value, and that good ones are
   accepted. For `set`, drawn sources and changes are compared with a model.
-- Where `fold` and `add` put value tags. Drawn pages are compared with a slow model.
+- Where `fold` and `add` put value tags, and which editions `set` warns of. Drawn pages are compared
+  with slow models.
 - That each command passes the right files and names to the proved code, and saves what it returns.
   Drawn histories of all the commands but `set` are compared with a plain list of editions.
 - The rules on what's written once, which are tried on drawn pages and sources through `fold`,
@@ -250,7 +261,8 @@ keeps that rule.
   other.
 - That a later `publish`'s pages stay, with an earlier one paused or killed at each file operation.
 - That a link can't lead an output onto an input, or out of the folder of copies.
-- That a command which works says nothing else, whether `-o` is a file, a stream or a link to one.
+- That a command which works says nothing else but that warning, whether `-o` is a file, a stream or
+  a link to one.
 - Speed. Three scripts run the commands on 500 editions in a few seconds, for a page with 400
   sentences, one with values, and one with repeated markup. A fourth folds 4,200 editions that nest
   as deeply as they can, and sets a trait for them all.

@@ -4,6 +4,7 @@ import ./condition { row_of }
 import ./grammar { body_of, meaning_of }
 import ./reader
 import ./source { Source, expansion_of, tags_for, text_for }
+import ./values
 import ./writer
 
 // The harm that setting the cells would do to the source.
@@ -64,4 +65,21 @@ pub fn set(text: Str, source: Source, rows: BitSet, column: Size, cell: Str) -> 
   }
 
   written
+}
+
+// Returns a warning for each value that would leave an edition's cell, but stay in its plain text.
+pub fn warnings_for(source: Source, rows: BitSet, column: Size, cell: Str) -> List<Text> {
+  if not source.roster.is_value_column(column) { return [] }
+
+  var names = Map<Text, List<Text>>()
+  for row, edition in source.roster.with_cells(rows, column, cell).editions {
+    value = source.roster.editions[row].values[column]
+    if value.is_empty() or value == edition.values[column] { continue }
+    if values.is_plain_in(value, expansion_of(source.body, edition), edition) {
+      names.get_or_insert(value, []).push("'{edition.name()}'")
+    }
+  }
+
+  heading = source.roster.columns[column]
+  names.map((value, it) => "the old {heading}, '{value}', is still plain text in {it.join(", ")}")
 }

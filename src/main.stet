@@ -109,7 +109,7 @@ fn fold(table_file: Path, folder: Path, extension: Str, out: Path?) {
   claim before io.read_text(input, _) { differs_from(input, out) }
   claim before deliver(target, _) { target == out and inputs_are_untouched() }
 
-  deliver(out, () => {
+  deliver(out, _ => {
     (editions, copies) = read_editions(table_file, folder, extension, out)
     folding.fold(editions, copies)
   })
@@ -121,7 +121,7 @@ fn add_editions(source_file: Path, table_file: Path, folder: Path, extension: St
   claim before io.read_text(input, _) { differs_from(input, out) }
   claim before deliver(target, _) { target == out and inputs_are_untouched() }
 
-  deliver(out, () => {
+  deliver(out, _ => {
     (newcomers, copies) = read_editions(table_file, folder, extension, out)
     folding.add(read_source(source_file), newcomers, copies) catch roster.Clash(clash) {
       fail Refusal { message: "{table_file}: {clash.message}" }
@@ -151,7 +151,7 @@ fn expand(source_file: Path, name: Str, out: Path?) {
   claim before read_source(input) { differs_from(input, out) }
   claim before deliver(target, _) { target == out and inputs_are_untouched() }
 
-  deliver(out, () => {
+  deliver(out, _ => {
     protect_input(source_file, out)
     source = read_source(source_file)
     edition = source.roster.editions.first_where(edition => edition.name() == name)
@@ -203,7 +203,7 @@ fn write_pages(source: Source, source_file: Path, folder: Path, extension: Str) 
 fn rewrite(source_file: Path, out: Path?, change: fn(Source) -> Text fails Refusal) {
   claim before deliver(target, _) { target == out and inputs_are_untouched() }
 
-  deliver(out, () => change(read_source(source_file)))
+  deliver(out, _ => change(read_source(source_file)))
 }
 
 fn set_cells(
@@ -216,22 +216,31 @@ fn set_cells(
 ) {
   claim before deliver(target, _) { target == out and inputs_are_untouched() }
 
-  deliver(out, () => {
+  warnings = deliver(out, (edit found) => {
     text = read_source_text(source_file)
-    set(parse_source(source_file, text), text, heading, value, names, matching)
+    set(parse_source(source_file, text), text, heading, value, names, matching, edit found)
   })
+
+  for warning in warnings { io.print_error("editions: warning: {warning}") }
 }
 
 // Saves or prints what `make` returns. Other runs can't replace the output while `make` runs, so
-// that's the place to read an input that may be the same file, or to ask whether it is.
-fn deliver(out: Path?, make: readonly fn() -> Text fails Refusal | io.Error) {
+// that's the place to read an input that may be the same file, or to ask whether it is. It may
+// run again there, so it can't print its warnings, and those of its last run are returned.
+fn deliver(
+  out: Path?,
+  make: readonly fn(edit List<Text>) -> Text fails Refusal | io.Error,
+) -> ignorable List<Text> {
   claim before io.update(target, _, _, _) { out == target }
   claim before io.save_or_print(target, _) { target == out }
 
+  var warnings = List<Text>()
+
   // A link to a standard stream is never tried as a file, since the library would report a denial.
   if out is some(file) and is_link_to(file, "/dev/stdout") {
-    text = make()
-    return io.with_stdout(add => add(text))
+    text = make(edit warnings)
+    io.with_stdout(add => add(text))
+    return warnings
   }
 
   if out is some(file)
@@ -241,18 +250,20 @@ fn deliver(out: Path?, make: readonly fn() -> Text fails Refusal | io.Error) {
     {
       io.update(file, _ => {
         has_turn = true
-        make().into_bytes()
+        warnings.clear()
+        make(edit warnings).into_bytes()
       })
 
-      return
+      return warnings
     } catch io.Error(error) {
       // A link such as /dev/fd/3 is a stream, even if that's going to a plain file.
       if has_turn or error.reason is not :invalid | :denied or not is_link(file) { fail error }
     }
   }
 
-  text = make()
+  text = make(edit warnings)
   io.save_or_print(out, add => add(text))
+  warnings
 }
 
 fn is_read_once(file: Path) -> Bool { not (io.stat(file) is some(stat) and stat.kind is :file) }
@@ -285,6 +296,7 @@ fn set(
   value: Str,
   names: [Text],
   matching: Text?,
+  edit warnings: List<Text>,
 ) -> Text {
   // Each chosen edition gets the value under this heading, and no other cell changes.
   claim if succeeds {
@@ -310,6 +322,7 @@ fn set(
 
   cell = cell_for(heading, value)
   rows = chosen_rows(names, matching, source.roster)
+  warnings.append(cells.warnings_for(source, rows, column, cell))
   cells.set(text, source, rows, column, cell) catch harm {
     fail Refusal { message: "setting '{heading}' {harm.message}" }
   }

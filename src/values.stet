@@ -1,7 +1,7 @@
 // Finds where the editions' values stand in their copies.
 import bitset { BitSet }
 import unicode
-import ./roster { Roster }
+import ./roster { Edition, Roster }
 import ./sentences { sentences_of, spacing }
 import ./source { Tagged, ValueTag }
 
@@ -48,7 +48,7 @@ fn tags_in(text: Str, row: Size, roster: Roster, holders: Map<Str, BitSet>) -> L
     value = roster.editions[row].values[column]
     if value.is_empty() { continue }
     others = roster.rows_with(column, value).complement(roster.editions.size)
-    for span in places_of(value, text) {
+    for span in places_of(value, text, char => unicode.is_letter(char) or unicode.is_digit(char)) {
       if not is_coincidence(text, touched_by(span, sentences), copy others, holders) {
         matches.push((span, column))
       }
@@ -67,14 +67,27 @@ fn tags_in(text: Str, row: Size, roster: Roster, holders: Map<Str, BitSet>) -> L
   tags
 }
 
-// Returns the places where the value isn't part of a longer word or number. They may overlap.
-fn places_of(value: Str, text: Str) -> List<Span> {
+// Returns true if the edition's text has the value outside its tags, and not as part of a longer
+// number. Letters may stand beside it, as they do in scripts without spaces.
+pub fn is_plain_in(value: Str, tagged: Tagged, edition: Edition) -> Bool {
+  tags = tagged.tags.map(tag => Span {
+    start: tag.offset,
+    end: tag.offset + edition.values[tag.column].size,
+  })
+
+  places_of(value, tagged.text, char => unicode.is_digit(char))
+    .any(span => touched_by(span, tags).is_empty())
+}
+
+// Returns the places where the value isn't part of a longer number, and has no character beside it
+// that `hides` it. They may overlap.
+fn places_of(value: Str, text: Str, hides: fn(Char) -> Bool) -> List<Span> {
   var spans = List<Span>(), next = 0
   while text.bytes[next..].find_bytes(value) is some(distance) {
     span = Span { start: next + distance, end: next + distance + value.size }
     var before = text[..span.start], after = text[span.end..]
-    if not runs_into(before.next_back(), before.next_back())
-        and not runs_into(after.next_char(), after.next_char()) {
+    if not runs_into(before.next_back(), before.next_back(), hides)
+        and not runs_into(after.next_char(), after.next_char(), hides) {
       spans.push(span)
     }
 
@@ -85,17 +98,18 @@ fn places_of(value: Str, text: Str) -> List<Span> {
 }
 
 // `neighbor` is the character on one side of a match, and `beyond` is the next one out.
-fn runs_into(neighbor: Char?, beyond: Char?) -> Bool {
+fn runs_into(neighbor: Char?, beyond: Char?, hides: fn(Char) -> Bool) -> Bool {
   char = neighbor else return false
   if char is '.' | ',' { return beyond is some(next) and unicode.is_digit(next) }
-  unicode.is_letter(char) or unicode.is_digit(char)
+  hides(char)
 }
 
-fn touched_by(span: Span, sentences: [Span]) -> [Span] {
-  from sentences
+// `spans` are in order, and don't overlap.
+fn touched_by(span: Span, spans: [Span]) -> [Span] {
+  from spans
 
-  first = sentences.partition_point(sentence => sentence.end <= span.start)
-  sentences[first..sentences.partition_point(sentence => sentence.start < span.end)]
+  first = spans.partition_point(other => other.end <= span.start)
+  spans[first..spans.partition_point(other => other.start < span.end)]
 }
 
 // Returns true if one of the editions with another value has all of these sentences of the text.
