@@ -567,3 +567,39 @@ test "a newcomer shares a sentence with a value tag that an editor has split" {
     == priced.replace("---", "c,ie,€7\n---")
       + `Pay {$price} by {if country = us}check{else}cheque{end} today.`
 }
+
+// ## Editions with the same text and tags
+
+const garden_rows = page("garden-uk,garden,uk/garden-ie,garden,ie/garden-us,garden,us")
+const yachts_rows = garden_rows.replace("garden", "yachts")
+const title_headings = "edition,title,country\n"
+const two_titles = title_headings + garden_rows + yachts_rows + "---\n"
+
+const by_country: List<Text> = [
+  page("C./* * */D."),
+  page("A./* * */B./* * */D."),
+  page("A./* * */B./* * */C."),
+]
+
+const on_country_alone = page(
+  `{if country != uk}/A./* * */B./  {if country = us}/* * */  {end}/{end}/`
+    + `{if country != ie}/C./{end}/{if country != us}/* * */D./{end}`
+)
+
+test "a second title with the same copies changes nothing in the text" {
+  garden = fold(roster.parse(title_headings + garden_rows), by_country)
+  expect garden == title_headings + garden_rows + "---\n" + on_country_alone
+  expect fold(reader.parse(two_titles).roster, by_country + by_country)
+    == two_titles + on_country_alone
+  expect add(reader.parse(garden), roster.parse(title_headings + yachts_rows), by_country)
+    == two_titles + on_country_alone
+}
+
+test "simplifying mends a source in which the same copies take different branches" {
+  apart = page(
+    `{if country != uk}/A./* * */B./{end}/{if country = us or country = ie and title = yachts}/* * */{end}/`
+      + `{if country != ie}/C./{end}/{if country = uk or country = ie and title = garden}/* * */{end}/`
+      + `{if country != us}/D./{end}`
+  )
+  expect simplify(reader.parse(two_titles + apart)) == two_titles + on_country_alone
+}
