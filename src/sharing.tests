@@ -297,3 +297,103 @@ test "an agreed single sentence is written once, whatever value its tag has" (se
     }
   }
 }
+
+// ## Twins
+
+// Each of the first four editions has a twin in a second title, four rows down, with another price.
+fn twin_table(rows: [Size]) -> Text {
+  "edition,title,side,place,$price\n"
+    + rows
+      .map(row => "e{row},t{row / edition_count},{side_of(row)},p{row % edition_count},£{row}\n")
+      .join("")
+}
+
+// Each title has its own lines, in a drawn order among the other's. `reword` gives a line's text.
+fn for_two_titles(
+  lines: [Passage],
+  edit rng: random.Rng,
+  reword: fn(Str) -> Text,
+) -> List<Passage> {
+  var both = List<Passage>(), done = [0, 0]
+  while both.size < 2 * lines.size {
+    title = rng.below(2)
+    line = lines.get(done[title]) else continue
+    editions = BitSet.of(line.editions.list().map(row => Size(row + title * edition_count)))
+    both.push(Passage { text: reword(line.text), editions })
+    done[title] += 1
+  }
+
+  both
+}
+
+// The sources that `simplify`, `retire` and `add` make for the first seven or eight editions.
+fn rewritten(lines: [Passage]) -> List<Text> {
+  source = source_of(lines, 2 * edition_count, twin_table)
+  rows = List.filled_by(2 * edition_count, row => Size(row))
+  var results: List<Text> = [folding.simplify(source)]
+  results.push(folding.retire(source, BitSet.of([7])) else panic("seven editions are left"))
+  for count in 1..rows.size {
+    newcomers = roster.parse(twin_table(rows[count..]))
+    results.push(
+      folding.add(source_of(lines, count, twin_table), newcomers, source.copies()[count..])
+    )
+  }
+
+  results
+}
+
+// Returns the words that one edition gets from a branch which its twin doesn't take.
+fn words_apart(written: Str) -> List<Text> {
+  source = reader.parse(written)
+  source.passages()
+    .filter(passage => any twin in edition_count..source.roster.editions.size {
+      passage.editions.has(twin) != passage.editions.has(twin - edition_count)
+    })
+    .flat_map(passage => passage.text.words().map(word => copy word))
+}
+
+test "editions with the same text and tags take the same branches" (seed: u64) {
+  var rng = random.new(seed)
+  plain = draw_lines(edit rng)
+  lines =
+    for_two_titles(plain, edit rng, text => if words.has(text) { "{text} \{$price}" } else { text })
+  source = source_of(lines, 2 * edition_count, twin_table)
+  for written in rewritten(lines) + [folding.fold(source.roster, source.copies())] {
+    expect words_apart(written) == []
+    expect not written.contains("title =") and not written.contains("title !=")
+    for word in agreed_singles(source_of(plain, edition_count).copies()) {
+      expect written.count(word) == 1
+    }
+  }
+}
+
+test "twins don't change the text that one title alone gives" (seed: u64) {
+  var rng = random.new(seed)
+  lines = for_two_titles(draw_lines(edit rng), edit rng, text => copy text)
+  bodies = [edition_count, 2 * edition_count].map(count => {
+    source = source_of(lines, count, twin_table)
+    reader.text_below_table(folding.fold(source.roster, source.copies()))
+  })
+
+  expect bodies[0] == bodies[1]
+}
+
+test "twins whose sentences are split differently are apart only at those" (seed: u64) {
+  var rng = random.new(seed), styles = random.new(seed +% 1)
+  plain = draw_lines(edit rng)
+  split: List<Text> = [words[0], words[1], "* * *"]
+  texts = List.filled_by(2 * plain.size, _ => wordings[styles.below(wordings.size)])
+  var used = 0
+  lines = for_two_titles(plain, edit rng, text => {
+    used += 1
+    if split.has(text) { texts[used - 1].replace("W", text.replace("* * *", "Rule")) } else { text }
+  })
+
+  before = source_of(lines, 2 * edition_count, twin_table)
+  for written in rewritten(lines) { expect words_apart(written).all(word => word.contains("-")) }
+
+  after = reader.parse(folding.simplify(before))
+  for part in ["Ash-head", "Ash-tail", "Beech-head", "Beech-tail", "Rule-head", "Rule-tail"] {
+    if shared_places(before, part) > 0 { expect shared_places(after, part) > 0 }
+  }
+}
