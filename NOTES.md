@@ -28,6 +28,8 @@
 10. A `set` that's refused or interrupted never leaves the source half changed.
 11. An earlier `publish` never puts old text over a later one's pages. One may wait for another, but
     a killed one doesn't block the next.
+12. After `fold`, `add`, `retire` and `simplify`, editions with the same text and value tags take the
+    same branches, even if their values differ. Only my own splits come before that.
 
 ## Other rules
 - A title can be one edition, or a magazine with several. The `title` column is optional, and an
@@ -49,6 +51,8 @@
   and repeated sentences give way to them too. Which ones are shared is a best guess.
 - Mending a single sentence may pair the repeated ones around it anew, as far as the nearest single
   sentences that every edition shares.
+- Editions with the same text and tags get the pairing of the first of them in the table. A newcomer
+  also gets that edition's splits.
 - Spacing and line endings are text, so copies that differ in them get conditions for that.
 - `add`, `retire` and `simplify` write all conditions anew, and drop any text that no edition
   reaches.

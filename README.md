@@ -172,6 +172,9 @@ source has a single sentence twice, `simplify` mends it.
 Two sentences are the same if their text and their value tags are. In deciding where a sentence
 ends, a value tag counts as a capital letter, so none ends inside the name `Which? Gardening`.
 
+Editions with the same text and value tags take the same branches, even if their values differ, so a
+change to a divider reaches them all too. The same four commands mend a source in which they don't.
+
 A closing quote belongs to the sentence before it, in German and French too:
 - Right after one of the stops `.!?…؟।`, the marks `“ ‘ « ‹ ›` close a quotation, as `" ' ” ’ »` do.
   Several may follow one another. After `。！？` the first five begin the next sentence.
@@ -196,6 +199,9 @@ The limits:
   its `»` counts as put there by hand, even if an earlier version wrote it. To be rid of such tags,
   `publish` the source and `fold` its pages again, which also undoes your own splits. A value tag
   splits nothing, and may be in a shared part.
+- If you've split a sentence differently for two editions with the same text, they may take different
+  branches for it. What stands between two such sentences may stay apart too, where the order of the
+  other passages leaves no room to join it.
 - Sentences have to be identical to be shared, and a line break ends one. So copies that are wrapped
   differently share less, and a tag on a sentence's line may count as part of that sentence.
 
@@ -250,8 +256,9 @@ keeps that rule.
   with slow models.
 - That each command passes the right files and names to the proved code, and saves what it returns.
   Drawn histories of all the commands but `set` are compared with a plain list of editions.
-- The rules on what's written once, which are tried on drawn pages and sources through `fold`,
-  `add`, `retire` and `simplify`.
+- The rules on what's written once, and that editions with the same text and tags take the same
+  branches. Those are tried on drawn pages and sources through `fold`, `add`, `retire` and
+  `simplify`.
 - Where a sentence ends, as after a German or French quotation.
 - That conditions are short and prefer traits, and aren't nested too deeply to be read.
 - That a source is the old one or the new one after a crash, a power cut or a failing disk. Each of

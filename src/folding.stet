@@ -97,7 +97,7 @@ fn compose(given: [Passage], earlier_count: Size, roster: Roster, copies: [Tagge
   claim is_faithful(result, roster, copies)
 
   wordings = List.filled_by(copies.size, row => wording.of_copy(copies[row], roster.editions[row]))
-  alignment = align_all(given, wordings[..earlier_count], wordings[earlier_count..])
+  alignment = align_all(given, wordings, earlier_count)
   passages = with_spacing(arrange(alignment, copies.size), wordings)
   written = writer.write(Source { roster, body: nest(passages, roster) })
   if not is_faithful(written, roster, copies) { panic("the new source failed its check") }

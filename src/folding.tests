@@ -603,3 +603,19 @@ test "simplifying mends a source in which the same copies take different branche
   )
   expect simplify(reader.parse(two_titles + apart)) == two_titles + on_country_alone
 }
+
+test "twins share what stands between sentences that are split alike in different branches" {
+  price = `Pay {if country = us}$6{else}£5{end} a year.`
+  once = page("{price}/* * */* * */{price}")
+  expect simplify(reader.parse(two_titles + "\{if title = garden}\n{once}\{else}\n{once}\{end}\n"))
+    == two_titles + once
+}
+
+test "a split that only one twin has stays, and the twins share the rest" {
+  split = page(`Pay {if country = us}$6{else}£5{end} a year.`)
+  whole = page(`{if country = us}/Pay $6 a year./{else}/Pay £5 a year./{end}`)
+  body = "\{if title = garden}\n{split}{split}{on_country_alone}\{else}\n{whole}{whole}{on_country_alone}\{end}\n"
+  written = simplify(reader.parse(two_titles + body))
+  expect written.count(split.trim()) == 2 and written.count("Pay £5 a year.") == 2
+  expect written.cut_text("\nA.\n").1 is some(rest) and not rest.contains("title")
+}

@@ -1,5 +1,6 @@
 // Decides what the editions share. The parts that an editor has shared by hand come first, then the
-// single sentences, which no edition has more than once, and then the repeated ones.
+// single sentences, which no edition has more than once, and then the repeated ones. Editions with
+// the same text share all of it.
 //
 // The alignment starts as a guess that treats all sentences alike. Each section in which that has
 // kept a single sentence apart is aligned again, and the others stay as they are.
@@ -9,24 +10,48 @@ import ./parts { cut_alike, rejoin }
 import ./passage { Passage }
 import ./sentences { sentences_of }
 import ./ties { Ties }
+import ./twins
 
-// `earlier` has the texts of a source with these passages, and `added` those of the new editions.
-pub fn align_all(passages: [Passage], earlier: [Text], added: [Text]) -> List<Passage> {
-  sentences = earlier.map(text => sentences_of(text)) + added.map(text => sentences_of(text))
+// The first `earlier_count` texts are those of a source with these passages, and the others are
+// new.
+pub fn align_all(passages: [Passage], texts: [Text], earlier_count: Size) -> List<Passage> {
+  sentences = texts.map(text => sentences_of(text))
   singles = singles_in(sentences)
-  given = cut_alike(passages, sentences[..earlier.size], singles)
-  splits = align.Splits.of(given, sentences[..earlier.size])
+  given = cut_alike(passages, sentences[..earlier_count], singles)
+  teams = twins.teams_of(texts, given, sentences[..earlier_count])
+  alignment = align_each(
+    twins.for_teams(given, teams),
+    teams.map(team => texts[team[0]][..]),
+    teams.map(team => copy sentences[team[0]]),
+    teams.count(team => team[0] < earlier_count),
+    singles,
+  )
+
+  twins.for_rows(alignment, teams)
+}
+
+// Here and below, an edition stands for its whole team.
+fn align_each(
+  given: [Passage],
+  texts: [Str],
+  sentences: [List<Str>],
+  earlier_count: Size,
+  singles: Set<Str>,
+) -> List<Passage> {
+  earlier = sentences[..earlier_count]
+  splits = align.Splits.of(given, earlier)
   var guess = merge_repeats(given)
-  for at, text in added {
-    guess = align.with_edition(guess, earlier.size + at, text, splits)
+  for edition in earlier_count..texts.size {
+    guess = align.with_edition(guess, edition, texts[edition], splits)
   }
 
-  var ties = Ties.of(given, sentences[..earlier.size], singles)
+  var ties = Ties.of(given, earlier, singles)
   mended = mend(guess, ties.divide(guess, sentences), sentences.size)
-  if splits.is_empty() { return mended }
+  joined = twins.reunite(mended, texts, sentences, edit ties)
+  if splits.is_empty() { return joined }
 
   // A sentence whose parts found nothing to share may still be shared whole.
-  merge_repeats(rejoin(mended, sentences))
+  merge_repeats(rejoin(joined, sentences))
 }
 
 fn singles_in(sentences: [List<Str>]) -> Set<Str> {

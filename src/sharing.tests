@@ -342,14 +342,25 @@ fn rewritten(lines: [Passage]) -> List<Text> {
   results
 }
 
-// Returns the words that one edition gets from a branch which its twin doesn't take.
-fn words_apart(written: Str) -> List<Text> {
+// Returns each run of words that an edition and its twin get from different places in the source.
+fn words_apart(written: Str) -> List<List<Text>> {
   source = reader.parse(written)
-  source.passages()
-    .filter(passage => any twin in edition_count..source.roster.editions.size {
-      passage.editions.has(twin) != passage.editions.has(twin - edition_count)
-    })
-    .flat_map(passage => passage.text.words().map(word => copy word))
+  all_words = source.passages().flat_map(it => it.text.words().map(text => Passage { ..it, text }))
+  positions = List.filled_by(all_words.size, at => Size(at))
+  var runs = List<List<Text>>()
+  for twin in edition_count..source.roster.editions.size {
+    own = positions.filter(at => all_words[at].editions.has(twin - edition_count))
+    runs.push([])
+    for at, position in positions.filter(at => all_words[at].editions.has(twin)) {
+      if position == own[at] {
+        runs.push([])
+      } else {
+        runs[runs.size - 1].push(all_words[position].text)
+      }
+    }
+  }
+
+  runs.filter(run => not run.is_empty())
 }
 
 test "editions with the same text and tags take the same branches" (seed: u64) {
@@ -378,7 +389,7 @@ test "twins don't change the text that one title alone gives" (seed: u64) {
   expect bodies[0] == bodies[1]
 }
 
-test "twins whose sentences are split differently are apart only at those" (seed: u64) {
+test "twins whose sentences are split differently are apart only at or between those" (seed: u64) {
   var rng = random.new(seed), styles = random.new(seed +% 1)
   plain = draw_lines(edit rng)
   split: List<Text> = [words[0], words[1], "* * *"]
@@ -390,7 +401,9 @@ test "twins whose sentences are split differently are apart only at those" (seed
   })
 
   before = source_of(lines, 2 * edition_count, twin_table)
-  for written in rewritten(lines) { expect words_apart(written).all(word => word.contains("-")) }
+  for written in rewritten(lines) {
+    for run in words_apart(written) { expect run[0].has('-') and run[run.size - 1].has('-') }
+  }
 
   after = reader.parse(folding.simplify(before))
   for part in ["Ash-head", "Ash-tail", "Beech-head", "Beech-tail", "Rule-head", "Rule-tail"] {

@@ -43,6 +43,11 @@ pub fn Ties.of(given: [Passage], sentences: [List<Str>], singles: Set<Str>) -> T
   ties
 }
 
+// Returns true if the source shares some part of this sentence of this edition by hand.
+pub fn Ties.is_by_hand(self, edition: Size, sentence: Size) -> Bool {
+  @by_hand.has(Place { edition, sentence, in_sentence: 0 })
+}
+
 // Divides each passage into one for each tie that it has in some edition.
 pub fn Ties.divide(edit self, alignment: [Passage], sentences: [List<Str>]) -> List<List<Passage>> {
   var divided = List.filled(alignment.size, List<Passage>())
