@@ -699,40 +699,66 @@ test "set refuses a blank value that an edition reaches, and gives the tag's lin
   )
 }
 
-test "set refuses a trait that would change an edition's text" with scenarios {
-  (arguments, name) = each(("us garden-uk", "garden-uk"), ("gb yachts-uk", "yachts-uk"))
-  with_tool(
-    () => expect_set_refused(
-      phones_source,
-      "country {arguments}",
-      "setting 'country' would change the text of '{name}', as a condition tests that column",
-    )
-  )
+fn bag_source(countries: [Str; 3], condition: Str) -> Text {
+  """
+    edition,title,country,$price
+    garden-uk,garden,{countries[0]},£48
+    yachts-uk,yachts,{countries[1]},£54
+    garden-ie,garden,{countries[2]},€60
+    yachts-us,yachts,us,$70
+    ---
+    A year costs \{$price}.
+    \{if {condition}}
+    A canvas bag comes with your first issue.
+    \{end}
+
+    """
 }
 
-test "set refuses a trait that would turn a value tag into plain text" with scenarios {
-  with_tool(
-    () => expect_set_refused(
-      "edition,x,$price\na,1,£5\nb,1,£5\n---\n" + `{if x = 1}{$price}{else}£5{end}`,
-      "x 2 b",
-      "setting 'x' would change the text of 'b', as a condition tests that column",
-    )
-  )
-}
-
-test "set refuses a trait that would leave a source that can't be read" with scenarios {
+test "set corrects a misspelt country that a condition names" with scenarios {
+  after = bag_source(["uk", "uk", "ie"], "country = uk")
   with_tool(() => {
-    expect_set_refused(
-      phones_source,
-      "country uk garden-ie",
-      "setting 'country' would break line 8: no edition has 'ie' as its country",
+    expect_set(
+      bag_source(["ukk", "ukk", "ie"], "country = ukk"),
+      "country uk --where 'country = ukk'",
+      after,
     )
-    expect_set_refused(
-      phones_source.replace("1-800-555-0100", ""),
-      "country uk yachts-us",
-      "setting 'country' would break line 9: 'yachts-us' reaches this tag, but its $phone is blank",
+    expect_set(
+      bag_source(["ukk", "uk", "ie"], "country in (ukk, uk)"),
+      "country uk garden-uk",
+      after,
     )
   })
+}
+
+test "an edition whose trait is set doesn't gain a passage" with scenarios {
+  with_tool(() => {
+    write_file("page.src", bag_source(["uk", "uk", "ie"], "country = uk"))
+    expect run_command("set page.src country uk garden-ie -o page.src") == CommandResult {}
+    expect run_command("expand page.src garden-ie")
+      == CommandResult { stdout: "A year costs €60.\n" }
+  })
+}
+
+test "an edition whose trait is set keeps its text, and reaches no blank value" with scenarios {
+  arguments = each("us garden-uk", "gb yachts-uk", "uk garden-ie", "uk yachts-us")
+  with_tool(() => {
+    before = phones_source.replace("1-800-555-0100", "")
+    write_file("page.src", before)
+    expect run_command("set page.src country {arguments} -o page.src") == CommandResult {}
+    expect read_file("page.src") is some(after)
+      and reader.parse(after).tagged_copies() == reader.parse(before).tagged_copies()
+  })
+}
+
+test "an edition whose trait is set keeps a value tag that reads like plain text" with scenarios {
+  with_tool(
+    () => expect_set(
+      "edition,x,$price\na,1,£5\nb,1,£5\nc,2,£5\n---\n" + `{if x = 1}{$price}{else}£5{end}`,
+      "x 2 b",
+      "edition,x,$price\na,1,£5\nb,2,£5\nc,2,£5\n---\n" + `{if edition = c}£5{else}{$price}{end}`,
+    )
+  )
 }
 
 test "set takes a trait that a condition tests, if every edition keeps its text" with scenarios {
