@@ -13,6 +13,9 @@ pub data Harm { message: Text }
 // `source` is what was read from `text`. The new source is read back and checked before anyone gets
 // it.
 pub fn set(text: Str, source: Source, rows: BitSet, column: Size, cell: Str) -> Text {
+  // A trait is never refused.
+  claim if fails { source.roster.is_value_column(column) }
+
   // The file has the new table, and then the same bytes as before.
   claim if succeeds {
     roster = source.roster.with_cells(rows, column, cell)

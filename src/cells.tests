@@ -1,4 +1,5 @@
 // Drawn sources and changes, against a model that knows no conditions but `=` and `!=`.
+import ./folding
 
 table Cell | text: Str | in_table: Str {
   blank    | ""        | ""
@@ -48,13 +49,26 @@ fn source_with(rows: Rows, lines: [Line], first_rows: Rows) -> Text {
   text
 }
 
+// The new table, with each line under the names of the editions that had it.
+fn source_by_names(rows: Rows, lines: [Line], first_rows: Rows) -> Text {
+  var text = source_with(rows, [], first_rows)
+  for at, line in lines {
+    names = [0, 1, 2].filter(row => line.is_for(first_rows[row], first_rows)).map(row => "e{row}")
+    if names.is_empty() { continue }
+    price = if line.has_price { `{$price}` } else { "" }
+    text.add("\{if edition in ({names.join(", ")})}\nLine {at}.{price}\n\{end}\n")
+  }
+
+  text
+}
+
 fn reaches_blank(rows: Rows, lines: [Line], first_rows: Rows) -> Bool {
   rows.any(cells => {
     cells[2] is :blank and lines.any(line => line.has_price and line.is_for(cells, first_rows))
   })
 }
 
-test "cells are set just if the source stays readable, and each edition keeps its lines" (
+test "each edition keeps its lines, and the layout stays just if its conditions still do" (
   before: Rows,
   lines: Lines,
   chosen: [Bool; 3],
@@ -80,7 +94,11 @@ test "cells are set just if the source stays readable, and each edition keeps it
   source = reader.parse(text)
   if is_harmless {
     expect set(text, source, rows, heading.column, cell.text) == source_with(after, lines, before)
-  } else {
+  } else if heading is :price {
     expect set(text, source, rows, heading.column, cell.text) fails Harm { .. }
+  } else {
+    written = set(text, source, rows, heading.column, cell.text)
+    expect reader.parse(written).tagged_copies() == source.tagged_copies()
+    expect written == folding.simplify(reader.parse(source_by_names(after, lines, before)))
   }
 }
