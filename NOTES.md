@@ -1,11 +1,7 @@
 # Notes
 
 ## Open questions about the spec
-- **Should `set` mend the conditions when a trait that they test changes?** Say the source has
-  `{if country = ukk}`, and I set those editions' country to `uk`. If the text stayed as I wrote it,
-  as the ticket asks, they would lose their passage, or the source couldn't be read at all. That
-  breaks rules 1 and 2, so today such a `set` is refused, and I correct the table and the conditions
-  together in an editor. The other way to keep those rules is to let `set` rewrite conditions.
+None.
 
 ## Rules that must always hold
 1. Expanding the source for any edition that I supplied gives back its copy, byte for byte,
@@ -24,12 +20,14 @@
 8. `add`, `retire` and `simplify` never turn an earlier edition's value tag into plain text, or its
    plain text into a tag.
 9. `set` gives every chosen edition the value in that column. No other cell changes, the rows and
-   columns keep their order, and all that follows the `---` line stays as I wrote it.
+   columns keep their order, and all that follows the `---` line stays as I wrote it, unless rule 13
+   needs new conditions.
 10. A `set` that's refused or interrupted never leaves the source half changed.
 11. An earlier `publish` never puts old text over a later one's pages. One may wait for another, but
     a killed one doesn't block the next.
 12. After `fold`, `add`, `retire` and `simplify`, editions with the same text and value tags take the
     same branches, even if their values differ. Only my own splits come before that.
+13. Setting a trait never changes any edition's text or value tags.
 
 ## Other rules
 - A title can be one edition, or a magazine with several. The `title` column is optional, and an
@@ -62,8 +60,7 @@
 - `retire` refuses an unknown name, a `--where` that fits nobody, retiring every edition, and a name
   that means different editions as a title and as an edition.
 - `set` refuses the same choices, but for choosing every edition.
-- `set` refuses a trait that would change an edition's text or its value tags, or leave a condition
-  naming a value that no edition has. It may leave a branch that nobody reaches, if no text changes.
+- A `set` that leaves the conditions as they are may leave a branch that nobody reaches.
 - `set` looks for line breaks and control characters before it trims a value, so one at the end is
   refused too. So is a value that isn't UTF-8. A tab is allowed.
 - `set` warns once it has written the source, with a line for each old value. It looks at the text as

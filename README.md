@@ -152,15 +152,20 @@ The limits, all of which you can mend by editing the tags and running `simplify`
   shell will replace it.
 - VALUE is one cell, without CSV quoting, and is trimmed. `''` makes the cell blank. If it looks
   like an option, put `--` before it, and the real options before that.
-- The table and its `---` line are written as `simplify` writes them. The rest stays as it was.
+- The table and its `---` line are written as `simplify` writes them. The rest stays as it was,
+  unless a trait needs new conditions.
 
 It refuses a value with a line break or a control character other than a tab, and a blank one for an
 edition that reaches that column's tag.
 
-**Setting a trait never changes an edition's text.** Since the conditions stay as they are, `set`
-refuses a trait that would give an edition other text or value tags, or leave a condition naming a
-value that no edition has. So if a misspelt country is in a condition too, replace it throughout the
-source in your editor, which corrects the table and the conditions together.
+**Setting a trait never changes an edition's text or its value tags.** If the conditions as they stand
+would give an edition others, or would name a value that no edition has any more, `set` writes the
+whole source anew for the new table, as `simplify` does. Only then does your layout change, and is
+text that no edition reaches dropped. So this corrects a misspelt country in the conditions too:
+
+    ./editions set page.src country uk --where 'country = ukk' -o page.src
+
+An edition that's moved to another country keeps its old passages, and gains none of that country's.
 
 ## What's written once
 
@@ -220,9 +225,11 @@ The limits:
 - `retire` drops just the editions that you named, by their own name or their title, and those that
   meet `--where`. The others keep their traits and their order.
 - In the source that `set` writes, the editions that you chose in that same way have the new cell in
-  that column. No other cell differs, the rows and columns keep their order, and all that follows
-  the `---` line is the same byte for byte. That the table reads back as it should is checked on
-  every call, and making the cell from VALUE is only tested.
+  that column. No other cell differs, and the rows and columns keep their order. All that follows
+  the `---` line is the same byte for byte, unless it's a trait with which that text couldn't be
+  read, or would give some edition other text or tags. No trait is refused for what the source says.
+  That the table reads back as it should is checked on every call, and making the cell from VALUE is
+  only tested.
 - `add` keeps the earlier rows, and puts each of a newcomer's cells under its own heading. It joins
   any two valid tables that have the same headings, the same first column and no name in common,
   whatever its case.
@@ -244,8 +251,8 @@ source which passes it does keep those four rules. For an earlier edition, the t
 those that it had before. That the check always passes is only tested.
 
 `set` reads its source back too. It checks that each edition has the text and the value tags that it
-had, but for a new value at its tags, and refuses if not. It's proved that a source which it returns
-keeps that rule.
+had, but for a new value at its tags. If a trait fails that, the source is written anew and checked
+as above. It's proved that a source which `set` returns keeps that rule either way.
 
 **Only tested:**
 - Reading and writing the table's CSV, finding its `title` and value columns, and refusing names

@@ -1,8 +1,11 @@
-// Sets cells in a source's table, and leaves the text below it as the editor wrote it.
+// Sets cells in a source's table. The text below it stays as the editor wrote it, unless a new
+// trait needs new conditions.
 import bitset { BitSet }
 import ./condition { row_of }
+import ./folding
 import ./grammar { body_of, meaning_of }
 import ./reader
+import ./roster { Roster }
 import ./source { Source, expansion_of, tags_for, text_for }
 import ./values
 import ./writer
@@ -16,12 +19,23 @@ pub fn set(text: Str, source: Source, rows: BitSet, column: Size, cell: Str) -> 
   // A trait is never refused.
   claim if fails { source.roster.is_value_column(column) }
 
-  // The file has the new table, and then the same bytes as before.
+  claim if succeeds {
+    reader.parse(result) returns after
+      and after.roster == source.roster.with_cells(rows, column, cell)
+  }
+
+  // The file has the new table and then the same bytes as before, for any value, and for a trait
+  // that those bytes can be read with, if they still give each edition its text and tags.
   claim if succeeds {
     roster = source.roster.with_cells(rows, column, cell)
-    result.bytes == writer.write_table(roster).bytes + body_of(text)
-      and reader.parse(result) returns after
-      and after.roster == roster
+    is_harmless = reader.parse(with_table(text, roster)) returns kept
+      and every row, edition in roster.editions {
+        expansion_of(kept.body, edition) == expansion_of(source.body, source.roster.editions[row])
+      }
+
+    if source.roster.is_value_column(column) or is_harmless {
+      result.bytes == writer.write_table(roster).bytes + body_of(text)
+    }
   }
 
   // A new value is all that differs in an edition's text, and a new trait changes nothing there.
@@ -48,8 +62,11 @@ pub fn set(text: Str, source: Source, rows: BitSet, column: Size, cell: Str) -> 
   }
 
   roster = source.roster.with_cells(rows, column, cell)
-  written = writer.write_table(roster) + reader.text_below_table(text)
+  is_trait = not roster.is_value_column(column)
+  written = with_table(text, roster)
   after = reader.parse(written) catch mistake {
+    if is_trait { return folding.with_traits(source, roster) }
+
     // The editor's own table may take more lines than the new one.
     line = mistake.line + text.count("\n") - written.count("\n")
     fail Harm { message: "would break line {line}: {mistake.message}" }
@@ -59,15 +76,18 @@ pub fn set(text: Str, source: Source, rows: BitSet, column: Size, cell: Str) -> 
 
   for row, edition in roster.editions {
     // A new value is meant to show at its tags. A new trait mustn't show at all.
-    model = if roster.is_value_column(column) { edition } else { source.roster.editions[row] }
+    model = if is_trait { source.roster.editions[row] } else { edition }
     if expansion_of(after.body, edition) != expansion_of(source.body, model) {
-      fail Harm {
-        message: "would change the text of '{edition.name()}', as a condition tests that column",
-      }
+      if is_trait { return folding.with_traits(source, roster) }
+      panic("the new source failed its check")
     }
   }
 
   written
+}
+
+fn with_table(text: Str, roster: Roster) -> Text {
+  writer.write_table(roster) + reader.text_below_table(text)
 }
 
 // Returns a warning for each value that would leave an edition's cell, but stay in its plain text.

@@ -37,6 +37,13 @@ pub fn simplify(source: Source) -> Text {
   compose(source.passages(), source.roster.editions.size, source.roster, source.tagged_copies())
 }
 
+// Writes a source again as `simplify` does, but for a roster whose editions have other traits.
+pub fn with_traits(source: Source, roster: Roster) -> Text {
+  claim is_faithful(result, roster, source.tagged_copies())
+
+  compose(source.passages(), source.roster.editions.size, roster, source.tagged_copies())
+}
+
 // Returns none if no edition would be left.
 pub fn retire(source: Source, rows: BitSet) -> Text? {
   claim (result is none) == (source.roster.without(rows) is none)
