@@ -1,7 +1,8 @@
 #!/bin/sh
 # Gives $PROGRAM 500 editions of a price list whose prices don't follow the traits. Each command has
-# ten seconds.
+# ten seconds of the processor's time, which doesn't run out sooner when other tests run beside it.
 set -eu
+ulimit -t 10
 
 # Takes the number of traits, of each one's values, of lines and of prices.
 try_list() {
@@ -22,11 +23,15 @@ try_list() {
     }
   }' > editions.csv
 
-  timeout 10 "$PROGRAM" fold editions.csv copies -o page.src
-  timeout 10 "$PROGRAM" retire page.src e1 -o page.src
+  "$PROGRAM" fold editions.csv copies -o page.src
+  "$PROGRAM" retire page.src e1 -o page.src
   "$PROGRAM" publish page.src --into pages
   rm copies/e1.txt
   diff -r pages copies
 }
 
 try_list 15 3 30 40
+try_list 15 3 30 4
+try_list 15 3 15 200
+try_list 30 2 10 40
+try_list 8 20 15 40
