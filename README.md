@@ -267,7 +267,8 @@ as above. It's proved that a source which `set` returns keeps that rule either w
   branches. Those are tried on drawn pages and sources through `fold`, `add`, `retire` and
   `simplify`.
 - Where a sentence ends, as after a German or French quotation.
-- That conditions are short and prefer traits, and aren't nested too deeply to be read.
+- That conditions are short and prefer traits, and aren't nested too deeply to be read. On drawn
+  tables, the search for them is compared with a slow, plain one.
 - That a source is the old one or the new one after a crash, a power cut or a failing disk. Each of
   the five commands that write one is tried at each file operation, and so is each page that
   `publish` writes.
@@ -277,6 +278,8 @@ as above. It's proved that a source which `set` returns keeps that rule either w
 - That a link can't lead an output onto an input, or out of the folder of copies.
 - That a command which works says nothing else but that warning, whether `-o` is a file, a stream or
   a link to one.
-- Speed. Three scripts run the commands on 500 editions in a few seconds, for a page with 400
-  sentences, one with values, and one with repeated markup. A fourth folds 4,200 editions that nest
-  as deeply as they can, and sets a trait for them all.
+- Speed. Scripts run the commands on 500 editions in a few seconds, for a page with 400 sentences,
+  one with values, one with repeated markup, one that many editions have alike, and price lists that
+  don't follow the traits. Another folds 4,200 editions that nest as deeply as they can, and sets a
+  trait for them all. But `fold` takes minutes if 500 editions each have the same 100 lines in an
+  order of their own.

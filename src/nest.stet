@@ -1,6 +1,7 @@
 // Turns a list of passages into nested choices, each branch with its condition.
 import bitset { BitSet }
 import ./condition { Condition }
+import ./lookup { Lookup }
 import ./passage { Passage, text_in }
 import ./roster { Edition, Roster }
 import ./search
@@ -22,18 +23,18 @@ pub fn nest(passages: [Passage], roster: Roster, levels: Int = max_levels) -> Li
   // Each level of choices has a list of the passages inside it, so those are only borrowed.
   var borrowed = List<read Passage>()
   for passage in passages { borrowed.push(passage) }
-  nodes_for(borrowed, roster.all_rows(), roster, levels)
+  nodes_for(borrowed, roster.all_rows(), Lookup.of(roster), levels)
 }
 
 // `readers` are the editions that reach these nodes.
-fn nodes_for(passages: [read Passage], readers: BitSet, roster: Roster, levels: Int) -> List<Node> {
-  claim every row, edition in roster.editions {
+fn nodes_for(passages: [read Passage], readers: BitSet, lookup: Lookup, levels: Int) -> List<Node> {
+  claim every row, edition in lookup.roster.editions {
     if readers.has(row) { text_for(result, edition) == text_in(passages, row, edition) }
   }
 
   var nodes = List<Node>(), at = 0
   while at < passages.size {
-    invariant every row, edition in roster.editions {
+    invariant every row, edition in lookup.roster.editions {
       if readers.has(row) {
         text_for(nodes, edition) == text_in(passages[..at], row, edition)
       }
@@ -45,7 +46,7 @@ fn nodes_for(passages: [read Passage], readers: BitSet, roster: Roster, levels: 
     } else {
       (size, groups) = plan_choice(passages[at..], readers, levels > 1)
       nodes.push(
-        :choice(branches_for(passages[at..at + size], groups, readers, roster, levels - 1))
+        :choice(branches_for(passages[at..at + size], groups, readers, lookup, levels - 1))
       )
       at += size
     }
@@ -66,11 +67,11 @@ fn branches_for(
   passages: [read Passage],
   groups: [BitSet],
   readers: BitSet,
-  roster: Roster,
+  lookup: Lookup,
   inner_levels: Int,
 ) -> List<Branch> {
   proved require covers(groups, passages)
-  claim every row, edition in roster.editions {
+  claim every row, edition in lookup.roster.editions {
     if readers.has(row) {
       if result.find_where(branch => branch.accepts(edition)) is some(at) {
         text_for(result[at].body, edition) == text_in(passages, row, edition)
@@ -82,7 +83,7 @@ fn branches_for(
 
   var branches = List<Branch>(), others = copy readers
   for done, group in groups {
-    invariant every row, edition in roster.editions {
+    invariant every row, edition in lookup.roster.editions {
       if readers.has(row) {
         if branches.find_where(branch => branch.accepts(edition)) is some(at) {
           text_for(branches[at].body, edition) == text_in(passages, row, edition)
@@ -93,8 +94,8 @@ fn branches_for(
     }
 
     others.remove_all(group)
-    body = nodes_for(passages_for(group, passages), group, roster, inner_levels)
-    branches.push(Branch { condition: condition_for(group, others, roster), body })
+    body = nodes_for(passages_for(group, passages), group, lookup, inner_levels)
+    branches.push(Branch { condition: condition_for(group, others, lookup), body })
   }
 
   branches
@@ -111,17 +112,17 @@ fn passages_for(group: BitSet, passages: [read Passage]) -> List<read Passage> {
   passages.filter(passage => passage.editions.has_any(group))
 }
 
-fn condition_for(wanted: BitSet, unwanted: BitSet, roster: Roster) -> Condition? {
+fn condition_for(wanted: BitSet, unwanted: BitSet, lookup: Lookup) -> Condition? {
   claim (result is none) == unwanted.is_empty()
   claim if result is some(condition) {
-    every row, edition in roster.editions {
+    every row, edition in lookup.roster.editions {
       (if wanted.has(row) { condition.holds(edition) })
         and (if unwanted.has(row) { not condition.holds(edition) })
     }
   }
 
   if unwanted.is_empty() { return none }
-  search.condition_for(roster.editions_in(wanted), roster.editions_in(unwanted), roster)
+  search.condition_for(wanted, unwanted, lookup)
 }
 
 // Returns how many of the passages go into the next choice, and the editions of each of its

@@ -1,182 +1,281 @@
 // Finds a short condition that tells some editions from others. Finding the very shortest is as
-// hard as set cover, so this is a greedy search that's run from several starts.
+// hard as set cover, so this is a greedy search that's run from several starts. It tries thousands
+// of clauses for one condition, so it works on sets of rows, and only spells out those that win.
+import bitset { BitSet }
 import ./condition { Clause, Condition, Term }
-import ./roster { Edition, Roster, name_column }
-
-// Editions that a condition has to accept, or to reject.
-pub type Group = [read Edition]
+import ./lookup { Cells, Lookup, is_exact }
+import ./roster { Roster, name_column }
 
 // A condition with more alternatives than this isn't short, so the search doesn't look for one.
 const max_terms = 8
 
-// Returns a condition that accepts all of `wanted` and none of `unwanted`. It may do either with
-// the roster's other editions.
-pub fn condition_for(wanted: Group, unwanted: Group, roster: Roster) -> Condition {
-  require not wanted.is_empty() and not unwanted.is_empty()
-  claim every edition in wanted { result.holds(edition) }
-  claim every edition in unwanted { not result.holds(edition) }
+// A clause that isn't spelled out yet. It lists `cells`, so as to accept the `allowed` ones.
+data Test { allowed: Frozen<Cells>, cells: Frozen<Cells>, is_negated: Bool = false }
 
-  var best: List<Term> = [shortest_term(wanted, unwanted, roster)]
+// A term that isn't spelled out yet.
+data Draft { tests: List<Test>, cost: Int }
+
+// Returns a condition that accepts all of the `wanted` rows and none of the `unwanted`. It may do
+// either with the roster's other editions.
+pub fn condition_for(wanted: BitSet, unwanted: BitSet, lookup: Lookup) -> Condition {
+  require not wanted.is_empty() and not unwanted.is_empty()
+  claim every row, edition in lookup.roster.editions {
+    (if wanted.has(row) { result.holds(edition) })
+      and (if unwanted.has(row) { not result.holds(edition) })
+  }
+
+  var best: List<Draft> = [shortest_term(wanted, unwanted, lookup)]
 
   // Each round tries giving some part of the editions a term of its own, and the rest one more.
   // The part that's the best value is then kept for the next round.
-  var terms = List<Term>(), remaining = copy wanted
+  var terms = List<Draft>(), remaining = copy wanted
   for _ in 1..max_terms {
     // The best so far is always exact, while the kept terms may still miss some wanted editions.
-    invariant accepts_all(best, wanted) and accepts_none(best, unwanted)
-    invariant accepts_none(terms, unwanted)
+    invariant accepts_all(best, wanted, lookup.roster)
+      and accepts_none(best, unwanted, lookup.roster)
+    invariant accepts_none(terms, unwanted, lookup.roster)
 
-    parts = likely_parts(remaining, unwanted, roster).map(it => shortest_term(it, unwanted, roster))
+    parts = likely_parts(remaining, unwanted, lookup).map(it => shortest_term(it, unwanted, lookup))
     for part in parts {
-      candidate = completed(terms + [part], wanted, unwanted, roster)
-      if cost(candidate, roster) < cost(best, roster) { best = candidate }
+      candidate = completed(terms + [part], wanted, unwanted, lookup)
+      if cost(candidate) < cost(best) { best = candidate }
     }
 
-    kept = parts.min_by(part => cost_per_edition(part, remaining, roster)) else break
-    remaining.retain(edition => not kept.holds(edition))
+    kept = parts.min_by(part => cost_per_edition(part, remaining)) else break
+    remaining.remove_all(accepted_by(kept.tests, remaining))
     terms.push(kept)
-    if cost(terms, roster) >= cost(best, roster) { break }
+    if cost(terms) >= cost(best) { break }
   }
 
-  Condition { terms: best }
+  Condition { terms: best.map(draft => term_of(draft, lookup.roster)) }
 }
 
-spec fn accepts_all(terms: [Term], editions: Group) -> Bool {
-  every edition in editions {
-    any term in terms { term.holds(edition) }
+spec fn passes(test: Test, row: Int) -> Bool { test.cells.rows.has(row) != test.is_negated }
+
+spec fn passes_all(tests: [Test], row: Int) -> Bool {
+  every test in tests { passes(test, row) }
+}
+
+// The test's rows are those that its clause would give, and it accepts its allowed cells.
+spec fn is_sound(test: Test, roster: Roster) -> Bool {
+  is_exact(test.cells, roster)
+    and is_exact(test.allowed, roster)
+    and every row in 0..roster.editions.size {
+      if test.allowed.rows.has(row) { passes(test, row) }
+    }
+}
+
+// These are the cells of all the wanted rows.
+spec fn suits(allowed: Cells, wanted: BitSet, roster: Roster) -> Bool {
+  is_exact(allowed, roster) and every row in 0..roster.editions.size {
+    if wanted.has(row) { allowed.rows.has(row) }
   }
 }
 
-spec fn accepts_none(terms: [Term], editions: Group) -> Bool {
-  every edition in editions {
-    every term in terms { not term.holds(edition) }
+spec fn all_suit(tests: [Test], wanted: BitSet, roster: Roster) -> Bool {
+  every test in tests {
+    is_sound(test, roster) and suits(test.allowed, wanted, roster)
   }
 }
 
-spec fn all_pass(clauses: [Clause], editions: Group) -> Bool {
-  every edition in editions {
-    every clause in clauses { clause.holds(edition) }
+spec fn are_made_from(tests: [Test], choices: [Frozen<Cells>], roster: Roster) -> Bool {
+  every test in tests {
+    is_sound(test, roster) and any choice in choices { identical(test.allowed, choice) }
   }
 }
 
-spec fn none_pass(clauses: [Clause], editions: Group) -> Bool {
-  every edition in editions {
-    any clause in clauses { not clause.holds(edition) }
+spec fn none_pass(tests: [Test], rows: BitSet, roster: Roster) -> Bool {
+  every row in 0..roster.editions.size {
+    if rows.has(row) { not passes_all(tests, row) }
   }
+}
+
+spec fn accepts_all(terms: [Draft], rows: BitSet, roster: Roster) -> Bool {
+  every row in 0..roster.editions.size {
+    if rows.has(row) {
+      any term in terms { passes_all(term.tests, row) }
+    }
+  }
+}
+
+spec fn accepts_none(terms: [Draft], rows: BitSet, roster: Roster) -> Bool {
+  every term in terms {
+    none_pass(term.tests, rows, roster) and every test in term.tests { is_sound(test, roster) }
+  }
+}
+
+fn term_of(draft: Draft, roster: Roster) -> Term {
+  claim if every test in draft.tests { is_sound(test, roster) } {
+    every row, edition in roster.editions { result.holds(edition) == passes_all(draft.tests, row) }
+  }
+
+  Term { clauses: draft.tests.map(test => clause_of(test, roster)).sorted_by(it => it.column) }
+}
+
+fn clause_of(test: Test, roster: Roster) -> Clause {
+  claim if is_exact(test.cells, roster) {
+    every row, edition in roster.editions { result.holds(edition) == passes(test, row) }
+  }
+
+  column = test.cells.column
+  values = Set.of(test.cells.listed.map(row => copy roster.editions[row].values[column]))
+  Clause { column, values, is_negated: test.is_negated }
+}
+
+fn Test.filter(self, edit rows: BitSet) {
+  if @is_negated { rows.remove_all(@cells.rows) } else { rows.retain_all(@cells.rows) }
+}
+
+fn accepted_by(tests: [Test], rows: BitSet) -> BitSet {
+  claim every row: Int {
+    result.has(row) == (rows.has(row) and passes_all(tests, row))
+  }
+
+  var accepted = copy rows
+  for test in tests { test.filter(edit accepted) }
+  accepted
 }
 
 // Adds a term for the wanted editions that `terms` miss.
-fn completed(take terms: List<Term>, wanted: Group, unwanted: Group, roster: Roster) -> List<Term> {
-  claim accepts_all(result, wanted)
-  claim if accepts_none(old terms, unwanted) { accepts_none(result, unwanted) }
+fn completed(
+  take terms: List<Draft>,
+  wanted: BitSet,
+  unwanted: BitSet,
+  lookup: Lookup,
+) -> List<Draft> {
+  claim accepts_all(result, wanted, lookup.roster)
+  claim if accepts_none(old terms, unwanted, lookup.roster) {
+    accepts_none(result, unwanted, lookup.roster)
+  }
 
-  missed = wanted.filter(edition => not terms.any(term => term.holds(edition)))
-  if not missed.is_empty() { terms.push(shortest_term(missed, unwanted, roster)) }
+  var missed = copy wanted
+  for at, term in terms {
+    invariant every row: Int {
+      if wanted.has(row) {
+        missed.has(row) or any done in terms[..at] { passes_all(done.tests, row) }
+      }
+    }
+
+    missed.remove_all(accepted_by(term.tests, missed))
+  }
+
+  if not missed.is_empty() { terms.push(shortest_term(missed, unwanted, lookup)) }
   terms
 }
 
-fn cost(terms: [Term], roster: Roster) -> Int { terms.sum(term => term_cost(term, roster)) }
-
-fn term_cost(term: Term, roster: Roster) -> Int {
-  term.clauses.sum(clause => clause_cost(clause, roster))
-}
+fn cost(terms: [Draft]) -> Int { terms.sum(term => term.cost) }
 
 // These weights make two tests on traits cheaper than one title, and a title and a trait cheaper
 // than one edition's name.
-fn clause_cost(clause: Clause, roster: Roster) -> Int {
-  if clause.column == name_column { return 1 + 7 * clause.values.size }
-  if clause.column == roster.title_column() { return 1 + 4 * clause.values.size }
-  1 + clause.values.size
+fn clause_cost(column: Size, value_count: Size, lookup: Lookup) -> Int {
+  if column == name_column { return 1 + 7 * value_count }
+  if column == lookup.title_column { return 1 + 4 * value_count }
+  1 + value_count
 }
 
-fn cost_per_edition(term: Term, editions: Group, roster: Roster) -> F64 {
-  F64(term_cost(term, roster)) / F64(editions.count(edition => term.holds(edition)))
+fn Test.cost(self, lookup: Lookup) -> Int { clause_cost(@cells.column, @cells.listed.size, lookup) }
+
+fn cost_per_edition(term: Draft, rows: BitSet) -> F64 {
+  F64(term.cost) / F64(accepted_by(term.tests, rows).count())
 }
 
 // For each column, these are the editions that agree with the first one, and those that the column
 // alone tells from the unwanted ones.
-fn likely_parts(wanted: Group, unwanted: Group, roster: Roster) -> List<List<read Edition>> {
-  var parts = List<List<read Edition>>()
-  first = wanted.first() else return parts
-  for column in 0..roster.columns.size {
-    if roster.is_value_column(column) { continue }
-    unwanted_values = values_in(column, unwanted)
-    parts.push(wanted.filter(edition => edition.values[column] == first.values[column]))
-    parts.push(wanted.filter(edition => not unwanted_values.has(edition.values[column])))
+fn likely_parts(wanted: BitSet, unwanted: BitSet, lookup: Lookup) -> List<BitSet> {
+  var parts = List<BitSet>()
+  for column in lookup.tested {
+    var agreeing = copy wanted, told_apart = copy wanted
+    agreeing.retain_all(lookup.cells_of(column, wanted, limit: 1).rows)
+    told_apart.remove_all(lookup.cells_of(column, unwanted).rows)
+    parts.push_unique(agreeing)
+    parts.push_unique(told_apart)
   }
 
-  parts.retain(part => 0 < part.size < wanted.size)
+  parts.retain(part => not part.is_empty() and part != wanted)
   parts
 }
 
 // Returns a term that accepts all of `wanted` and none of `unwanted`.
-fn shortest_term(wanted: Group, unwanted: Group, roster: Roster) -> Term {
-  claim all_pass(result.clauses, wanted) and none_pass(result.clauses, unwanted)
+fn shortest_term(wanted: BitSet, unwanted: BitSet, lookup: Lookup) -> Draft {
+  claim all_suit(result.tests, wanted, lookup.roster)
+    and none_pass(result.tests, unwanted, lookup.roster)
 
-  var best = term_from([], wanted, unwanted, roster)
+  // These are the wanted editions' cells, in each column that can reject some unwanted one.
+  var choices = List<Frozen<Cells>>()
+  for column in lookup.tested {
+    invariant every choice in choices { suits(choice, wanted, lookup.roster) }
 
-  // Some clause has to reject the first unwanted edition, so try starting with each that can.
-  for column in 0..roster.columns.size {
-    invariant all_pass(best.clauses, wanted) and none_pass(best.clauses, unwanted)
-
-    if roster.is_value_column(column) { continue }
-    start = clause_on(column, wanted, unwanted.first_items(1)) else continue
-    term = term_from([start], wanted, unwanted, roster)
-    if term_cost(term, roster) < term_cost(best, roster) { best = term }
+    allowed = lookup.cells_of(column, wanted)
+    if not allowed.rows.has_all(unwanted) { choices.push(Frozen.of(allowed)) }
   }
 
-  best.clauses.sort_by(clause => clause.column)
+  var best = term_from([], choices, unwanted, lookup)
+
+  // Some test has to reject the first unwanted edition, so try starting with each that can.
+  first = BitSet.of([unwanted.first_from(0) else panic("some edition is unwanted")])
+  for allowed in choices {
+    invariant all_suit(best.tests, wanted, lookup.roster)
+      and none_pass(best.tests, unwanted, lookup.roster)
+
+    start = test_on(allowed, first, lookup) else continue
+    term = term_from([start], choices, unwanted, lookup)
+    if term.cost < best.cost { best = term }
+  }
+
   best
 }
 
-// Adds whichever clause rejects the most for its cost, until no unwanted edition is accepted.
-fn term_from(take clauses: List<Clause>, wanted: Group, unwanted: Group, roster: Roster) -> Term {
-  proved require all_pass(clauses, wanted)
-  claim all_pass(result.clauses, wanted) and none_pass(result.clauses, unwanted)
+// Adds whichever test rejects the most for its cost, until no unwanted edition is accepted.
+fn term_from(
+  take tests: List<Test>,
+  choices: [Frozen<Cells>],
+  unwanted: BitSet,
+  lookup: Lookup,
+) -> Draft {
+  proved require are_made_from(tests, choices, lookup.roster)
+  proved require every choice in choices { is_exact(choice, lookup.roster) }
+  claim are_made_from(result.tests, choices, lookup.roster)
+    and none_pass(result.tests, unwanted, lookup.roster)
 
-  var accepted = accepted_by(clauses, unwanted)
+  var accepted = accepted_by(tests, unwanted)
   while not accepted.is_empty() {
-    invariant all_pass(clauses, wanted)
-    invariant every edition in unwanted {
-      accepted.has(edition) or any clause in clauses { not clause.holds(edition) }
+    invariant are_made_from(tests, choices, lookup.roster)
+    invariant every row: Int {
+      if unwanted.has(row) and passes_all(tests, row) { accepted.has(row) }
     }
 
-    clause = best_clause(wanted, accepted, roster)
-    accepted.retain(edition => clause.holds(edition))
-    clauses.push(clause)
+    test = best_test(choices, accepted, lookup)
+    test.filter(edit accepted)
+    tests.push(test)
   }
 
-  // Later clauses often do some of an earlier one's work, so each is made again for what the others
+  // Later tests often do some of an earlier one's work, so each is made again for what the others
   // leave to it. That moves it to the end, or drops it.
-  for _ in 0..clauses.size {
-    invariant all_pass(clauses, wanted) and none_pass(clauses, unwanted)
+  for _ in 0..tests.size {
+    invariant are_made_from(tests, choices, lookup.roster)
+      and none_pass(tests, unwanted, lookup.roster)
 
-    column = clauses.remove(0).column
-    if clause_on(column, wanted, accepted_by(clauses, unwanted)) is some(clause) {
-      clauses.push(clause)
-    }
+    allowed = tests.remove(0).allowed
+    if test_on(allowed, accepted_by(tests, unwanted), lookup) is some(test) { tests.push(test) }
   }
 
-  Term { clauses }
+  Draft { cost: tests.sum(test => test.cost(lookup)), tests }
 }
 
-fn accepted_by(clauses: [Clause], editions: Group) -> List<read Edition> {
-  from editions
+fn best_test(choices: [Frozen<Cells>], unwanted: BitSet, lookup: Lookup) -> Test {
+  proved require every choice in choices { is_exact(choice, lookup.roster) }
+  claim are_made_from([result], choices, lookup.roster)
 
-  editions.filter(edition => clauses.all(clause => clause.holds(edition)))
-}
-
-fn best_clause(wanted: Group, unwanted: Group, roster: Roster) -> Clause {
-  claim every edition in wanted { result.holds(edition) }
-
-  var best: Clause? = none, best_gain = 0.0
-  for column in 0..roster.columns.size {
-    if roster.is_value_column(column) { continue }
-    clause = clause_on(column, wanted, unwanted) else continue
-    rejected = unwanted.count(edition => not clause.holds(edition))
-    gain = F64(rejected) / F64(clause_cost(clause, roster))
+  var best: Test? = none, best_gain = 0.0
+  count = unwanted.count()
+  for allowed in choices {
+    // A test lists at least one value, so most can be ruled out before they're made.
+    rejected = F64(count - unwanted.count_shared(allowed.rows))
+    if rejected / F64(clause_cost(allowed.column, 1, lookup)) <= best_gain { continue }
+    test = test_on(allowed, unwanted, lookup) else continue
+    gain = rejected / F64(test.cost(lookup))
     if gain > best_gain {
-      best = clause
+      best = test
       best_gain = gain
     }
   }
@@ -184,36 +283,29 @@ fn best_clause(wanted: Group, unwanted: Group, roster: Roster) -> Clause {
   best else panic("editions differ at least in their names")
 }
 
-// Returns the shortest clause on this column that accepts all of `wanted`, and as few of `unwanted`
-// as it can. Returns none if that's all of them.
-fn clause_on(column: Size, wanted: Group, unwanted: Group) -> Clause? {
-  claim if result is some(clause) {
-    every edition in wanted { clause.holds(edition) }
+// Returns the shortest test that accepts the `allowed` cells, and as few of `unwanted` as it can.
+// Returns none if that's all of them.
+fn test_on(allowed: Frozen<Cells>, unwanted: BitSet, lookup: Lookup) -> Test? {
+  claim if result is some(test) {
+    identical(test.allowed, allowed)
+      and (if is_exact(allowed, lookup.roster) { is_sound(test, lookup.roster) })
   }
 
-  claim every edition in unwanted {
-    if every other in wanted { other.values.get(column) != edition.values.get(column) } {
-      result is some(clause) and not clause.holds(edition)
+  claim every row in 0..lookup.roster.editions.size {
+    if unwanted.has(row) and not allowed.rows.has(row) {
+      result is some(test) and not passes(test, row)
     }
   }
 
-  allowed = values_in(column, wanted)
-  others = values_in(column, unwanted).difference(allowed)
-  if others.is_empty() { return none }
-  if others.size < allowed.size { return Clause { column, values: others, is_negated: true } }
-  Clause { column, values: allowed }
-}
-
-fn values_in(column: Size, editions: Group) -> Set<Text> {
-  claim every edition in editions {
-    column < edition.values.size and result.has(edition.values[column])
+  if allowed.rows.has_all(unwanted) { return none }
+  if allowed.listed.size > 1 {
+    var rejected = copy unwanted
+    rejected.remove_all(allowed.rows)
+    others = lookup.cells_of(allowed.column, rejected, limit: allowed.listed.size)
+    if others.listed.size < allowed.listed.size {
+      return Test { allowed, cells: Frozen.of(others), is_negated: true }
+    }
   }
 
-  claim every value in result {
-    any edition in editions { edition.values[column] == value }
-  }
-
-  var values = Set<Text>()
-  for edition in editions { values.add(edition.values[column]) }
-  values
+  Test { allowed, cells: allowed }
 }

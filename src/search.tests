@@ -1,14 +1,13 @@
+import random
 import ./helpers { magazines }
+import ./plain_search
 
 // Finds a condition for the editions that `target` accepts, and checks that it's exact.
 fn rewritten(target: Condition, roster: Roster) -> Condition? {
-  var wanted = List<read Edition>(), unwanted = List<read Edition>()
-  for edition in roster.editions {
-    if target.holds(edition) { wanted.push(edition) } else { unwanted.push(edition) }
-  }
-
+  wanted = roster.rows_where(edition => target.holds(edition))
+  unwanted = wanted.complement(roster.editions.size)
   if wanted.is_empty() or unwanted.is_empty() { return none }
-  found = condition_for(wanted, unwanted, roster)
+  found = condition_for(wanted, unwanted, Lookup.of(roster))
   for edition in roster.editions { expect found.holds(edition) == target.holds(edition) }
   found
 }
@@ -44,7 +43,7 @@ test "every subset of the editions gets an exact condition" {
 
     by_name = Condition { terms: [Term { clauses: [Clause { column: name_column, values }] }] }
     found = rewritten(by_name, roster) else panic("the subset is neither empty nor whole")
-    expect cost(found.terms, roster) <= cost(by_name.terms, roster)
+    expect plain_search.cost(found.terms, roster) <= plain_search.cost(by_name.terms, roster)
   }
 }
 
@@ -72,7 +71,7 @@ test "if two comparisons of traits would do, nothing longer is written" (
   }
 
   found = rewritten(Condition { terms }, editions) else return
-  expect cost(found.terms, editions) <= 4
+  expect plain_search.cost(found.terms, editions) <= 4
 }
 
 // A generated input once found this.
@@ -98,4 +97,36 @@ test "value columns make no difference to a condition" (rows: List<([Value; 4], 
   })
 
   expect found[0] == found[1]
+}
+
+test "the conditions are just those that the plain search finds" (seed: u64) {
+  var rng = random.new(seed)
+  sizes = List.filled_by(1 + rng.below(6), _ => 2 + rng.below(6))
+  var text = "edition,title" + List.filled_by(sizes.size - 1, at => ",x{at}").join("") + "\n"
+  for row in 0..2 + rng.below(80) {
+    text.add("e{row}" + sizes.map(size => ",{rng.below(size)}").join("") + "\n")
+  }
+
+  // Some editions are on neither side, as in a nested condition.
+  editions = roster.parse(text)
+  var wanted = BitSet.of([0]), unwanted = BitSet.of([1])
+  (share, follows_traits) = (rng.below(100), rng.below(2) == 0)
+  for row in 2..editions.editions.size {
+    cells = editions.editions[row].values
+    is_wanted = if follows_traits {
+      cells[1] == "0" or cells[cells.size - 1] == "1"
+    } else {
+      rng.below(100) < share
+    }
+
+    if rng.below(5) == 0 { continue }
+    if is_wanted { wanted.add(row) } else { unwanted.add(row) }
+  }
+
+  expect condition_for(wanted, unwanted, Lookup.of(editions)).written(editions)
+    == plain_search.condition_for(
+      editions.editions_in(wanted),
+      editions.editions_in(unwanted),
+      editions,
+    ).written(editions)
 }
