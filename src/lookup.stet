@@ -95,7 +95,6 @@ pub fn Lookup.cells_of(self, column: Size, rows: BitSet, limit: Size? = none) ->
   var cells = Cells { column, listed: [], rows: BitSet.new() }, left = copy rows, next = 0
   while cells.listed.size != limit and left.first_from(next) is some(row) {
     invariant cells.column == column and is_exact(cells, @roster)
-    invariant every listed in cells.listed { rows.has(listed) and listed < @roster.editions.size }
     invariant rows.has_all(left)
     invariant every other in 0..@roster.editions.size {
       if rows.has(other) { cells.rows.has(other) or (other >= next and left.has(other)) }

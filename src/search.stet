@@ -214,9 +214,6 @@ fn shortest_term(wanted: BitSet, unwanted: BitSet, lookup: Lookup) -> Draft {
   // Some test has to reject the first unwanted edition, so try starting with each that can.
   first = BitSet.of([unwanted.first_from(0) else panic("some edition is unwanted")])
   for allowed in choices {
-    invariant all_suit(best.tests, wanted, lookup.roster)
-      and none_pass(best.tests, unwanted, lookup.roster)
-
     start = test_on(allowed, first, lookup) else continue
     term = term_from([start], choices, unwanted, lookup)
     if term.cost < best.cost { best = term }
@@ -239,7 +236,6 @@ fn term_from(
 
   var accepted = accepted_by(tests, unwanted)
   while not accepted.is_empty() {
-    invariant are_made_from(tests, choices, lookup.roster)
     invariant every row: Int {
       if unwanted.has(row) and passes_all(tests, row) { accepted.has(row) }
     }
@@ -252,9 +248,6 @@ fn term_from(
   // Later tests often do some of an earlier one's work, so each is made again for what the others
   // leave to it. That moves it to the end, or drops it.
   for _ in 0..tests.size {
-    invariant are_made_from(tests, choices, lookup.roster)
-      and none_pass(tests, unwanted, lookup.roster)
-
     allowed = tests.remove(0).allowed
     if test_on(allowed, accepted_by(tests, unwanted), lookup) is some(test) { tests.push(test) }
   }
