@@ -1,7 +1,10 @@
 # Notes
 
 ## Open questions about the spec
-None.
+- **If my splits leave room for only one of rules 5 and 12, which gives way?** That takes two editions
+  with the same text, each with a split of its own on either side of a repeated sentence, and other
+  editions that order those splits. Today the single sentences are written once, and the repeated
+  one stays in two branches.
 
 ## Rules that must always hold
 1. Expanding the source for any edition that I supplied gives back its copy, byte for byte,

@@ -30,8 +30,8 @@ file that can't be read or written.
 or it stays in the folder and misses later corrections.
 
 A `publish` waits while another is writing to the same folder, and then reads the source, so the
-pages that stay are the newest. `expand -o` doesn't wait like that, so a `publish` that's still
-running can replace a page that you've written with it.
+pages that stay are the newest. After ten seconds it says what it's waiting for. `expand -o` doesn't
+wait like that, so a `publish` that's still running can replace a page that you've written with it.
 
 ## The source
 
@@ -238,8 +238,9 @@ The limits:
 - A file is replaced whole, while other runs wait their turn to write it. That goes for one file at
   a time, so not for `publish`'s pages as a set. It doesn't go for a pipe or a device, or for a link
   that leads to standard output or standard error or can't be replaced, such as /dev/fd/3.
-- `publish` writes pages only once it has locked their folder, and reads the source after that,
-  unless it's one that can't be read twice, such as a pipe.
+- `publish` writes no page until it has locked their folder and then read the source, unless that's
+  one which can't be read twice, such as a pipe. That it keeps the lock to the end, and makes the
+  pages from that reading, is only tested.
 - `fold` and `add` make sure that the output isn't the table or a copy. `expand` and `publish` make
   sure that it isn't the source. That this still holds at the moment of writing is only tested.
 

@@ -173,6 +173,8 @@ fn publish(source_file: Path, folder: Path, extension: Str) {
         or after io.lock(_, _, _) returned _ { read_source(source_file) returned _ })
   }
 
+  claim before io.lock(locked, _, is_shared) { locked == turn_of(folder) and not is_shared }
+
   // A source that's refused mustn't leave a new folder behind.
   var kept: Source? = none
   if not (io.stat(folder) is some(stat) and stat.kind is :folder) {
@@ -181,9 +183,12 @@ fn publish(source_file: Path, folder: Path, extension: Str) {
   }
 
   io.make_folders(folder)
-  _turn = io.lock("{folder}/")
+  _turn = io.lock(turn_of(folder))
   write_pages(kept else read_source(source_file), source_file, folder, extension)
 }
+
+// The lock is on the folder itself, so no file is left among the pages.
+fn turn_of(folder: Path) -> Path { "{folder}/" }
 
 fn write_pages(source: Source, source_file: Path, folder: Path, extension: Str) {
   claim before io.update(target, _, _, _) { differs_from(source_file, target) }
