@@ -1,10 +1,10 @@
 # Notes
 
 ## Open questions about the spec
-- **If my splits leave room for only one of rules 5 and 12, which gives way?** That takes two editions
-  with the same text, each with a split of its own on either side of a repeated sentence, and other
-  editions that order those splits. Today the single sentences are written once, and the repeated
-  one stays in two branches.
+- **If my splits leave room for only one of rules 5 and 12, which gives way?** That takes two
+  editions with the same text, each with a split of its own on either side of a repeated sentence,
+  and other editions that order those splits. Today the single sentences are written once, and the
+  repeated one stays in two branches.
 
 ## Rules that must always hold
 1. Expanding the source for any edition that I supplied gives back its copy, byte for byte,
@@ -28,8 +28,8 @@
 10. A `set` that's refused or interrupted never leaves the source half changed.
 11. An earlier `publish` never puts old text over a later one's pages. One may wait for another, but
     a killed one doesn't block the next.
-12. After `fold`, `add`, `retire` and `simplify`, editions with the same text and value tags take the
-    same branches, even if their values differ. Only my own splits come before that.
+12. After `fold`, `add`, `retire` and `simplify`, editions with the same text and value tags take
+    the same branches, even if their values differ. Only my own splits come before that.
 13. Setting a trait never changes any edition's text or value tags.
 
 ## Other rules
@@ -66,9 +66,9 @@
 - A `set` that leaves the conditions as they are may leave a branch that nobody reaches.
 - `set` looks for line breaks and control characters before it trims a value, so one at the end is
   refused too. So is a value that isn't UTF-8. A tab is allowed.
-- `set` warns once it has written the source, with a line for each old value. It looks at the text as
-  it is after the change, so a digit that a tag puts beside a match counts, and a condition inside a
-  match doesn't.
+- `set` warns once it has written the source, with a line for each old value. It looks at the text
+  as it is after the change, so a digit that a tag puts beside a match counts, and a condition
+  inside a match doesn't.
 - An option can't be given twice. For two conditions, join them with `and` or `or` in one `--where`.
 - `add` needs a table with the source's columns, the same one first, and only new names.
 - A value tag has no blanks inside its braces. One that names no value column is refused even where

@@ -97,9 +97,10 @@ has the old value that way. It writes the source and exits with 0 all the same.
 The match has to be spelled exactly, and lie wholly outside the value tags. It can't have a digit
 beside it, or a `.` or `,` with a digit beyond, but letters are fine, as in `年間4800円です。`
 
-**Nothing else warns.** You aren't told of another spelling, such as `48 pounds`, of an edition whose
-cell was blank or hasn't changed, of another column's tag that gives the same price, or of a trait.
-Nor does any other command warn, so search the source yourself after you've edited a cell by hand.
+**Nothing else warns.** You aren't told of another spelling, such as `48 pounds`, of an edition
+whose cell was blank or hasn't changed, of another column's tag that gives the same price, or of a
+trait. Nor does any other command warn, so search the source yourself after you've edited a cell by
+hand.
 
 ### Bringing values into an existing source
 
@@ -158,10 +159,10 @@ The limits, all of which you can mend by editing the tags and running `simplify`
 It refuses a value with a line break or a control character other than a tab, and a blank one for an
 edition that reaches that column's tag.
 
-**Setting a trait never changes an edition's text or its value tags.** If the conditions as they stand
-would give an edition others, or would name a value that no edition has any more, `set` writes the
-whole source anew for the new table, as `simplify` does. Only then does your layout change, and is
-text that no edition reaches dropped. So this corrects a misspelt country in the conditions too:
+**Setting a trait never changes an edition's text or its value tags.** If the conditions as they
+stand would give an edition others, or would name a value that no edition has any more, `set` writes
+the whole source anew for the new table, as `simplify` does. Only then does your layout change, and
+is text that no edition reaches dropped. So this corrects a misspelt country in the conditions too:
 
     ./editions set page.src country uk --where 'country = ukk' -o page.src
 
@@ -204,9 +205,9 @@ The limits:
   its `»` counts as put there by hand, even if an earlier version wrote it. To be rid of such tags,
   `publish` the source and `fold` its pages again, which also undoes your own splits. A value tag
   splits nothing, and may be in a shared part.
-- If you've split a sentence differently for two editions with the same text, they may take different
-  branches for it. What stands between two such sentences may stay apart too, where the order of the
-  other passages leaves no room to join it.
+- If you've split a sentence differently for two editions with the same text, they may take
+  different branches for it. What stands between two such sentences may stay apart too, where the
+  order of the other passages leaves no room to join it.
 - Sentences have to be identical to be shared, and a line break ends one. So copies that are wrapped
   differently share less, and a tag on a sentence's line may count as part of that sentence.
 
