@@ -1,36 +1,31 @@
 # Notes
 
-## Open questions about the spec
-- **If my splits leave room for only one of rules 5 and 12, which gives way?** That takes two
-  editions with the same text, each with a split of its own on either side of a repeated sentence,
-  and other editions that order those splits. Today the single sentences are written once, and the
-  repeated one stays in two branches.
-
 ## Rules that must always hold
 1. Expanding the source for any edition that I supplied gives back its copy, byte for byte,
    whatever its values are.
 2. A condition selects precisely the editions that contain its passage.
 3. After I retire a title, no branch is left that none of the surviving editions can reach.
-4. Adding or retiring editions never changes the text of the others.
-5. A sentence that no edition repeats, and whose order the editions agree on, is written once,
-   however much markup or how many dividers stand around it, and after a German or French quotation
-   too, so that one correction reaches them all. Only the parts of a sentence that I've shared by
-   hand come before that. Two sentences are the same if their text and their value tags are.
-6. A command that fails or is interrupted never leaves me with half a source, and no command
-   writes over one of its inputs, unless it's the source that I asked it to rewrite.
-7. When I change a value in the source's table, that edition's text changes only where that column's
+4. `add`, `retire` and `simplify` never change the text of an edition that stays. Nor do they turn
+   its value tag into plain text, or its plain text into a tag.
+5. After `fold`, `add`, `retire` and `simplify`, text is shared so that one correction reaches every
+   edition. Two sentences are the same if their text and their value tags are.
+   - The parts of a sentence that I've shared by hand stay shared, and that comes first.
+   - A single sentence, which no edition repeats, is written once if the editions agree on its
+     order, however much markup or how many dividers stand around it, and after a German or French
+     quotation too.
+   - Editions with the same text and value tags take the same branches, even if their values differ.
+     Where my splits leave room for only one of these last two, single sentences are written once,
+     and the repeated sentence may stay in two branches.
+6. When I change a value in the source's table, that edition's text changes only where that column's
    tag stands, and no other edition's text changes. So no condition tests a value column.
-8. `add`, `retire` and `simplify` never turn an earlier edition's value tag into plain text, or its
-   plain text into a tag.
-9. `set` gives every chosen edition the value in that column. No other cell changes, the rows and
-   columns keep their order, and all that follows the `---` line stays as I wrote it, unless rule 13
-   needs new conditions.
-10. A `set` that's refused or interrupted never leaves the source half changed.
-11. An earlier `publish` never puts old text over a later one's pages. One may wait for another, but
-    a killed one doesn't block the next.
-12. After `fold`, `add`, `retire` and `simplify`, editions with the same text and value tags take
-    the same branches, even if their values differ. Only my own splits come before that.
-13. Setting a trait never changes any edition's text or value tags.
+7. `set` gives every chosen edition the value in that column. No other cell changes, and the rows
+   and columns keep their order. A new trait never changes any edition's text or value tags. All
+   that follows the `---` line stays as I wrote it, unless that takes new conditions.
+8. A command that's refused, fails or is interrupted never leaves the source half written or half
+   changed. No command writes over one of its inputs, unless it's the source that I asked it to
+   rewrite.
+9. An earlier `publish` never puts old text over a later one's pages. One may wait for another, but
+   a killed one doesn't block the next.
 
 ## Other rules
 - A title can be one edition, or a magazine with several. The `title` column is optional, and an
@@ -58,11 +53,11 @@
 - `add`, `retire` and `simplify` write all conditions anew, and drop any text that no edition
   reaches.
 - A condition that names a column or a value that isn't in the table is refused, as a likely typo.
-  So is a source whose conditions are nested more than about 4,000 deep.
-- The commands nest choices at most 4,000 deep, and write any deeper ones side by side.
+- A source whose choices are nested more than about 4,000 deep is refused. The commands nest them at
+  most 4,000 deep, and write any deeper ones side by side.
 - `retire` refuses an unknown name, a `--where` that fits nobody, retiring every edition, and a name
-  that means different editions as a title and as an edition.
-- `set` refuses the same choices, but for choosing every edition.
+  that means different editions as a title and as an edition. So does `set`, but it can choose every
+  edition.
 - A `set` that leaves the conditions as they are may leave a branch that nobody reaches.
 - `set` looks for line breaks and control characters before it trims a value, so one at the end is
   refused too. So is a value that isn't UTF-8. A tab is allowed.
