@@ -5,6 +5,7 @@ import server/scenarios {
   CommandResult, check_all_or_nothing, check_concurrent, read_file, read_file_bytes, run_command,
   start_command, write_file,
 }
+import ./helpers { page }
 
 const table_text = """
   edition,title,country
@@ -83,6 +84,20 @@ test "expand prints or saves one edition" with scenarios {
   })
 }
 
+test "expand drops a line that has only an empty tag, unless that's beside another" with scenarios {
+  with_tool(() => {
+    write_file(
+      "page.src",
+      page(
+        `edition,country/uk,uk/us,us/---/`
+          + `A./  {}/{if country = uk}{}/B./{end}/p {{ color: green }`
+      ),
+    )
+    expect run_command("expand page.src uk")
+      == CommandResult { stdout: page(`A.//B./p { color: green }`) }
+  })
+}
+
 test "publish writes every edition" with scenarios {
   with_tool(() => {
     expect run_command("publish page.src --into site/pages --extension html") == CommandResult {}
@@ -147,6 +162,20 @@ test "retire takes a title, an edition or a condition" with scenarios {
   })
 }
 
+test "retire keeps the parts of a sentence that are shared by hand" with scenarios {
+  with_tool(() => {
+    write_file(
+      "page.src",
+      page(
+        "edition,country/uk,uk/us,us/ie,ie/---/"
+          + `Pay {if country = uk}£5{elif country = us}$6{else}€5{end} a year.`
+      ),
+    )
+    after = page(`edition,country/uk,uk/us,us/---/Pay {if country = uk}£5{else}$6{end} a year.`)
+    expect run_command("retire page.src --where 'country = ie'") == CommandResult { stdout: after }
+  })
+}
+
 test "retire refuses what's unknown, unclear or everything" with scenarios {
   (choice, message) = each(
     ("", "name an edition or a title, or use --where"),
@@ -206,6 +235,20 @@ test "simplify rewrites a list as a test on a trait" with scenarios {
   with_tool(() => {
     write_file("listed.src", listed_source)
     expect run_command("simplify listed.src") == CommandResult { stdout: source_text }
+  })
+}
+
+test "simplify drops text that no edition reaches, without a warning" with scenarios {
+  top = page("edition,country/a,uk/b,us/c,uk/---/Subscribe today.")
+  with_tool(() => {
+    write_file(
+      "page.src",
+      top + page(
+        `{if edition in (a, c)}/VAT is included./  {if edition = b}/Tax is extra./  {end}/{end}`
+      ),
+    )
+    expect run_command("simplify page.src")
+      == CommandResult { stdout: top + page(`{if country = uk}/VAT is included./{end}`) }
   })
 }
 
@@ -576,6 +619,22 @@ test "values are brought into a source by folding its pages again, or by hand" w
   })
 }
 
+test "values are found in pages with another extension" with scenarios {
+  values = page("edition,country,$price/uk,uk,£5/us,us,$6")
+  with_tool(() => {
+    write_file(
+      "page.src",
+      page(
+        `edition,country/uk,uk/us,us/---/Subscribe today. {if country = uk}Pay £5.{else}Pay $6.{end}`
+      ),
+    )
+    write_file("values.csv", values)
+    expect run_command("publish page.src --into pages --extension html") == CommandResult {}
+    expect run_command("fold values.csv pages --extension html")
+      == CommandResult { stdout: values + page(`---/Subscribe today. Pay {$price}.`) }
+  })
+}
+
 // ## Setting cells
 
 const phones_table = """
@@ -738,6 +797,22 @@ test "an edition whose trait is set doesn't gain a passage" with scenarios {
     expect run_command("expand page.src garden-ie")
       == CommandResult { stdout: "A year costs €60.\n" }
   })
+}
+
+test "setting a trait drops the branch that nobody reached, if it needs new conditions"
+    with scenarios {
+  top = page("edition,country,$price/a,uk,£5/b,uk,£5/c,us,$6/---")
+  with_tool(
+    () => expect_set(
+      top + page(
+        `{if country = uk}/Pay {$price} by cheque./{elif country = us}/Pay {$price} by check./`
+          + `{else}/Pay by card./{end}`
+      ),
+      "country ie b",
+      top.replace("b,uk", "b,ie")
+        + page(`{if country = us}/Pay {$price} by check./{else}/Pay {$price} by cheque./{end}`),
+    )
+  )
 }
 
 test "an edition whose trait is set keeps its text, and reaches no blank value" with scenarios {
