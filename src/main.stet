@@ -1,14 +1,13 @@
 // The command line, and all reading and writing of files.
-import bitset { BitSet }
 import cli
 import io
 import system
 import ./cells
-import ./condition
 import ./folding
-import ./grammar { condition_at }
 import ./reader
-import ./roster { Edition, Mistake, Roster }
+import ./refusal { Refusal }
+import ./roster { Mistake, Roster }
+import ./selection { chosen_rows, is_chosen }
 import ./source { Source }
 import ./writer
 
@@ -56,9 +55,6 @@ Output is cli.Cli { out as "-o --out FILE" }
 Retire is cli.Cli { matching as "--where CONDITION", out as "-o --out FILE" }
 SetCells is cli.Cli { matching as "--where CONDITION", out as "-o --out FILE" }
 Publish is cli.Cli { into as "--into FOLDER" }
-
-// Something is wrong with what the command was given.
-data Refusal { message: Text }
 
 // A file is only written by `io.update`, which replaces it whole while other runs wait their turn.
 claim never uses files except [files.read, io.save_or_print, io.update, io.make_folders, io.lock]
@@ -340,92 +336,6 @@ fn cell_for(heading: Str, argument: Str) -> Text {
   roster.cell_from(value) else fail Refusal {
     message: "the value for '{heading}' has a line break or a control character",
   }
-}
-
-fn chosen_rows(names: [Text], matching: Text?, editions: Roster) -> BitSet {
-  // These are the editions that are named or meet the condition, and no others.
-  claim if succeeds {
-    every row, edition in editions.editions {
-      result.has(row) == is_chosen(edition, names, matching, editions)
-    }
-  }
-
-  // An edition that has no title is only chosen by its own name, or by the condition.
-  claim if succeeds and matching is none and editions.title_column() is some(column) {
-    every row, edition in editions.editions {
-      if result.has(row) and edition.values[column].is_empty() { names.has(edition.values[0]) }
-    }
-  }
-
-  var rows = BitSet.new()
-  for at, name in names {
-    invariant every row, edition in editions.editions {
-      rows.has(row) == any earlier in names[..at] { is_called(edition, earlier, editions) }
-    }
-
-    rows.add_all(rows_called(name, editions))
-  }
-
-  if matching is some(text) { rows.add_all(rows_matching(text, editions)) }
-  if rows.is_empty() {
-    fail Refusal { message: "name an edition or a title, or use --where" }
-  }
-
-  rows
-}
-
-spec fn is_chosen(edition: Edition, names: [Text], matching: Text?, editions: Roster) -> Bool {
-  (any name in names { is_called(edition, name, editions) })
-    or (matching is some(text) and condition_at(text, condition.row_of(edition, editions)).holds)
-}
-
-// The name is the edition's own, or its title's. A blank cell is no title.
-spec fn is_called(edition: Edition, name: Str, editions: Roster) -> Bool {
-  edition.values.get(0) is some(own) and own == name
-    or editions.title_column() is some(column)
-      and edition.values.get(column) is some(title)
-      and title == name
-      and not title.is_empty()
-}
-
-fn rows_called(name: Str, editions: Roster) -> BitSet {
-  claim if succeeds {
-    every row, edition in editions.editions {
-      result.has(row) == is_called(edition, name, editions)
-    }
-  }
-
-  var named = editions.rows_with(roster.name_column, name)
-  titled = editions.title_column().map(column => editions.rows_with(column, name)) else BitSet.new()
-  if name.is_empty() or (named.is_empty() and titled.is_empty()) {
-    fail Refusal { message: "no edition or title is called '{name}'" }
-  }
-
-  if not named.is_empty() and not titled.is_empty() and titled != named {
-    fail Refusal { message: "'{name}' is both an edition and a title, so say which with --where" }
-  }
-
-  named.add_all(titled)
-  named
-}
-
-fn rows_matching(text: Str, editions: Roster) -> BitSet {
-  claim if succeeds {
-    every row, edition in editions.editions {
-      result.has(row) == condition_at(text, condition.row_of(edition, editions)).holds
-    }
-  }
-
-  wanted = condition.parse(text, editions) catch e {
-    fail Refusal { message: "--where: {e.message}" }
-  }
-
-  rows = editions.rows_where(edition => wanted.holds(edition))
-  if rows.is_empty() {
-    fail Refusal { message: "--where: no edition meets the condition" }
-  }
-
-  rows
 }
 
 fn copy_files(roster: Roster, folder: Path, extension: Str) -> List<Path> {
