@@ -1,93 +1,125 @@
 // Sets cells in a source's table. The text below it stays as the editor wrote it, unless a new
-// trait needs new conditions.
+// trait needs new conditions. The new source is read back and checked before anyone gets it.
+//
+// Throughout, `source` is what was read from `text`.
 import bitset { BitSet }
 import ./condition { row_of }
 import ./folding
 import ./grammar { body_of, meaning_of }
 import ./reader
-import ./roster { Roster }
+import ./refusal { Refusal }
+import ./roster { Edition, Roster }
 import ./source { Source, expansion_of, tags_for, text_for }
 import ./values
 import ./writer
 
-// The harm that setting the cells would do to the source.
-pub data Harm { message: Text }
-
-// `source` is what was read from `text`. The new source is read back and checked before anyone gets
-// it.
-pub fn set(text: Str, source: Source, rows: BitSet, column: Size, cell: Str) -> Text {
-  // A trait is never refused.
-  claim if fails { source.roster.is_value_column(column) }
-
+// Refuses a blank value for an edition that reaches the column's tag.
+pub fn set_value(text: Str, source: Source, rows: BitSet, column: Size, cell: Str) -> Text {
+  require source.roster.is_value_column(column)
+  spec changed = source.roster.with_cells(rows, column, cell)
   claim if succeeds {
-    reader.parse(result) returns after
-      and after.roster == source.roster.with_cells(rows, column, cell)
+    reader.parse(result) returns after and after.roster == changed
   }
 
-  // The file has the new table and then the same bytes as before, for any value, and for a trait
-  // that those bytes can be read with, if they still give each edition its text and tags.
+  // The file has the new table and then the same bytes as before.
   claim if succeeds {
-    roster = source.roster.with_cells(rows, column, cell)
-    is_harmless = reader.parse(with_table(text, roster)) returns kept
-      and every row, edition in roster.editions {
-        expansion_of(kept.body, edition) == expansion_of(source.body, source.roster.editions[row])
-      }
-
-    if source.roster.is_value_column(column) or is_harmless {
-      result.bytes == writer.write_table(roster).bytes + body_of(text)
-    }
+    result.bytes == writer.write_table(changed).bytes + body_of(text)
   }
 
-  // A new value is all that differs in an edition's text, and a new trait changes nothing there.
+  // The new value is all that differs in an edition's text.
   claim if succeeds and reader.parse(result) returns after {
-    every row, edition in after.roster.editions {
-      model = if source.roster.is_value_column(column) {
-        edition
-      } else {
-        source.roster.editions[row]
-      }
-
-      meaning_of(result, row_of(edition, after.roster)) == text_for(source.body, model)
-        and tags_for(after.body, edition, 0) == tags_for(source.body, model, 0)
-    }
+    follows_models(result, after, source, changed.editions)
   }
 
-  // Whatever is set, an edition that wasn't chosen keeps its text.
-  claim if succeeds {
-    every row, edition in source.roster.editions {
-      if not rows.has(row) {
-        meaning_of(result, row_of(edition, source.roster)) == text_for(source.body, edition)
-      }
-    }
-  }
+  claim if succeeds { keeps_others(result, source, rows) }
 
   roster = source.roster.with_cells(rows, column, cell)
-  is_trait = not roster.is_value_column(column)
   written = with_table(text, roster)
-  after = reader.parse(written) catch mistake {
-    if is_trait { return folding.with_traits(source, roster) }
-
+  after = read_back(written, roster) catch mistake {
     // The editor's own table may take more lines than the new one.
     line = mistake.line + text.count("\n") - written.count("\n")
-    fail Harm { message: "would break line {line}: {mistake.message}" }
+    heading = roster.columns[column]
+    fail Refusal { message: "setting '{heading}' would break line {line}: {mistake.message}" }
   }
 
-  if after.roster != roster { panic("the new source failed its check") }
-
-  for row, edition in roster.editions {
-    // A new value is meant to show at its tags. A new trait mustn't show at all.
-    model = if is_trait { source.roster.editions[row] } else { edition }
-    if expansion_of(after.body, edition) != expansion_of(source.body, model) {
-      if is_trait { return folding.with_traits(source, roster) }
-      panic("the new source failed its check")
-    }
+  if not expands_alike(after, source, roster.editions) {
+    panic("a new value changed more than its tags")
   }
 
   written
 }
 
+// Writes the source anew if its conditions wouldn't give the editions their texts any more.
+pub fn set_trait(text: Str, source: Source, rows: BitSet, column: Size, cell: Str) -> Text {
+  require not source.roster.is_value_column(column)
+  spec changed = source.roster.with_cells(rows, column, cell)
+
+  // A trait is never refused.
+  claim succeeds and reader.parse(result) returns after and after.roster == changed
+
+  // The file has the new table and then the same bytes as before, if those can be read with it and
+  // still give each edition its text and tags.
+  claim if reader.parse(with_table(text, changed)) returns kept
+      and every row, edition in changed.editions {
+        expansion_of(kept.body, edition) == expansion_of(source.body, source.roster.editions[row])
+      } {
+    result.bytes == writer.write_table(changed).bytes + body_of(text)
+  }
+
+  // The new trait changes nothing in an edition's text.
+  claim if reader.parse(result) returns after {
+    follows_models(result, after, source, source.roster.editions)
+  }
+
+  claim keeps_others(result, source, rows)
+
+  roster = source.roster.with_cells(rows, column, cell)
+  written = with_table(text, roster)
+  earlier = source.roster.editions
+  is_harmless = expands_alike(read_back(written, roster), source, earlier) catch _ { false }
+  if is_harmless { written } else { folding.simplify_for(source, roster) }
+}
+
+// `after` was read from `written`. It gives each edition the text and the value tags that `before`
+// gives the model in the same row.
+spec fn follows_models(written: Str, after: Source, before: Source, models: [Edition]) -> Bool {
+  every row, edition in after.roster.editions {
+    meaning_of(written, row_of(edition, after.roster)) == text_for(before.body, models[row])
+      and tags_for(after.body, edition, 0) == tags_for(before.body, models[row], 0)
+  }
+}
+
+// An edition that isn't in these rows keeps its text.
+spec fn keeps_others(written: Str, before: Source, rows: BitSet) -> Bool {
+  every row, edition in before.roster.editions {
+    if not rows.has(row) {
+      meaning_of(written, row_of(edition, before.roster)) == text_for(before.body, edition)
+    }
+  }
+}
+
 fn with_table(text: Str, roster: Roster) -> Text {
   writer.write_table(roster) + reader.text_below_table(text)
+}
+
+fn read_back(written: Str, roster: Roster) -> Source {
+  after = reader.parse(written)
+  if after.roster != roster { panic("the new table failed its check") }
+  after
+}
+
+// Returns true if `after` gives each edition what `before` gives the model in the same row.
+fn expands_alike(after: Source, before: Source, models: [Edition]) -> Bool {
+  claim if result {
+    every row, edition in after.roster.editions {
+      text_for(after.body, edition) == text_for(before.body, models[row])
+        and tags_for(after.body, edition, 0) == tags_for(before.body, models[row], 0)
+    }
+  }
+
+  every row, edition in after.roster.editions {
+    expansion_of(after.body, edition) == expansion_of(before.body, models[row])
+  }
 }
 
 // Returns a warning for each value that would leave an edition's cell, but stay in its plain text.

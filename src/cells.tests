@@ -92,12 +92,21 @@ test "each edition keeps its lines, and the layout stays just if its conditions 
 
   text = source_with(before, lines, before)
   source = reader.parse(text)
+  if heading is :price {
+    if is_harmless {
+      expect set_value(text, source, rows, heading.column, cell.text)
+        == source_with(after, lines, before)
+    } else {
+      expect set_value(text, source, rows, heading.column, cell.text) fails Refusal { .. }
+    }
+
+    return
+  }
+
+  written = set_trait(text, source, rows, heading.column, cell.text)
   if is_harmless {
-    expect set(text, source, rows, heading.column, cell.text) == source_with(after, lines, before)
-  } else if heading is :price {
-    expect set(text, source, rows, heading.column, cell.text) fails Harm { .. }
+    expect written == source_with(after, lines, before)
   } else {
-    written = set(text, source, rows, heading.column, cell.text)
     expect reader.parse(written).tagged_copies() == source.tagged_copies()
     expect written == folding.simplify(reader.parse(source_by_names(after, lines, before)))
   }

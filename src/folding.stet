@@ -27,18 +27,17 @@ pub fn fold(roster: Roster, copies: [Text]) -> Text {
   compose([], 0, roster, values.found_in(roster, copies))
 }
 
-// Writes a source again, with new conditions and without the branches that nobody reaches. It
-// starts from the source's passages and not from its copies, to keep what an editor has shared by
-// hand.
+// Writes a source again, with new conditions and without the branches that nobody reaches.
 pub fn simplify(source: Source) -> Text {
   claim is_faithful(result, source.roster, source.tagged_copies())
   claim keeps_tags(result, source.body, source.roster.editions)
 
-  compose(source.passages(), source.roster.editions.size, source.roster, source.tagged_copies())
+  simplify_for(source, source.roster)
 }
 
-// Writes a source again as `simplify` does, but for a roster whose editions have other traits.
-pub fn with_traits(source: Source, roster: Roster) -> Text {
+// `roster` has the source's editions, whose traits may differ. This starts from the source's
+// passages and not from its copies, to keep what an editor has shared by hand.
+pub fn simplify_for(source: Source, roster: Roster) -> Text {
   claim is_faithful(result, roster, source.tagged_copies())
 
   compose(source.passages(), source.roster.editions.size, roster, source.tagged_copies())

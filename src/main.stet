@@ -75,7 +75,7 @@ spec fn is_stream(file: Path) -> Bool {
 
 // A source's text is only made where it's checked.
 claim never uses writer.write except [folding.compose]
-claim never uses writer.write_table except [folding.compose, cells.set]
+claim never uses writer.write_table except [folding.compose, cells.set_value, cells.set_trait]
 
 fn run(command: Command) {
   match command {
@@ -324,8 +324,10 @@ fn set(
   cell = cell_for(heading, value)
   rows = chosen_rows(names, matching, source.roster)
   warnings.append(cells.warnings_for(source, rows, column, cell))
-  cells.set(text, source, rows, column, cell) catch harm {
-    fail Refusal { message: "setting '{heading}' {harm.message}" }
+  if source.roster.is_value_column(column) {
+    cells.set_value(text, source, rows, column, cell)
+  } else {
+    cells.set_trait(text, source, rows, column, cell)
   }
 }
 
