@@ -3,18 +3,75 @@
 //
 // Throughout, `source` is what was read from `text`.
 import bitset { BitSet }
+import system
 import ./condition { row_of }
 import ./folding
 import ./grammar { body_of, meaning_of }
 import ./reader
 import ./refusal { Refusal }
 import ./roster { Edition, Roster }
+import ./selection { chosen_rows, is_chosen }
 import ./source { Source, expansion_of, tags_for, text_for }
 import ./values
 import ./writer
 
+// What `set` was asked to do, as it was typed. `matching` is the condition after --where.
+pub data Request { heading: Str, value: Str, names: [Text], matching: Text? }
+
+// `text` is the new source.
+pub data Outcome { text: Text, warnings: List<Text> = [] }
+
+pub fn apply(request: Request, text: Str, source: Source) -> Outcome {
+  // Each chosen edition gets the value under this heading, and no other cell changes.
+  claim if succeeds {
+    reader.parse(result.text) returns after
+      and after.roster.columns == source.roster.columns
+      and after.roster.editions.size == source.roster.editions.size
+      and every row, edition in source.roster.editions {
+        every at, before in edition.values {
+          is_set = source.roster.columns[at] == request.heading
+            and is_chosen(edition, request.names, request.matching, source.roster)
+          after.roster.editions[row].values[at]
+            == if is_set { cell_for(request.heading, request.value) } else { before }
+        }
+      }
+  }
+
+  column = column_for(request.heading, source.roster)
+  cell = cell_for(request.heading, request.value)
+  rows = chosen_rows(request.names, request.matching, source.roster)
+  if source.roster.is_value_column(column) {
+    Outcome {
+      text: set_value(text, source, rows, column, cell),
+      warnings: warnings_for(source, rows, column, cell),
+    }
+  } else {
+    Outcome { text: set_trait(text, source, rows, column, cell) }
+  }
+}
+
+fn column_for(heading: Str, editions: Roster) -> Size {
+  column = editions.column_named(heading)
+    else fail Refusal { message: "the table has no column '{heading}'" }
+
+  if column == roster.name_column {
+    fail Refusal { message: "'{heading}' names the editions, so it can't be set" }
+  }
+
+  column
+}
+
+// In an argument, bytes that aren't UTF-8 are escaped, and the escapes mustn't get into a cell.
+fn cell_for(heading: Str, argument: Str) -> Text {
+  typed = system.raw_name_bytes(argument)
+  value = typed.utf8() else fail Refusal { message: "the value for '{heading}' isn't UTF-8 text" }
+  roster.cell_from(value) else fail Refusal {
+    message: "the value for '{heading}' has a line break or a control character",
+  }
+}
+
 // Refuses a blank value for an edition that reaches the column's tag.
-pub fn set_value(text: Str, source: Source, rows: BitSet, column: Size, cell: Str) -> Text {
+fn set_value(text: Str, source: Source, rows: BitSet, column: Size, cell: Str) -> Text {
   require source.roster.is_value_column(column)
   spec changed = source.roster.with_cells(rows, column, cell)
   claim if succeeds {
@@ -50,7 +107,7 @@ pub fn set_value(text: Str, source: Source, rows: BitSet, column: Size, cell: St
 }
 
 // Writes the source anew if its conditions wouldn't give the editions their texts any more.
-pub fn set_trait(text: Str, source: Source, rows: BitSet, column: Size, cell: Str) -> Text {
+fn set_trait(text: Str, source: Source, rows: BitSet, column: Size, cell: Str) -> Text {
   require not source.roster.is_value_column(column)
   spec changed = source.roster.with_cells(rows, column, cell)
 
@@ -123,9 +180,7 @@ fn expands_alike(after: Source, before: Source, models: [Edition]) -> Bool {
 }
 
 // Returns a warning for each value that would leave an edition's cell, but stay in its plain text.
-pub fn warnings_for(source: Source, rows: BitSet, column: Size, cell: Str) -> List<Text> {
-  if not source.roster.is_value_column(column) { return [] }
-
+fn warnings_for(source: Source, rows: BitSet, column: Size, cell: Str) -> List<Text> {
   var names = Map<Text, List<Text>>()
   for row, edition in source.roster.with_cells(rows, column, cell).editions {
     value = source.roster.editions[row].values[column]

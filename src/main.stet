@@ -7,7 +7,7 @@ import ./folding
 import ./reader
 import ./refusal { Refusal }
 import ./roster { Mistake, Roster }
-import ./selection { chosen_rows, is_chosen }
+import ./selection
 import ./source { Source }
 import ./writer
 
@@ -91,11 +91,13 @@ fn run(command: Command) {
       options.out?.path(),
     )
     :retire(file, names, options) =>
-      rewrite(file.path(), options.out?.path(), source => retire(source, names, options.matching))
+      retire(file.path(), names, options.matching, options.out?.path())
     :simplify(file, output) =>
       rewrite(file.path(), output.out?.path(), source => folding.simplify(source))
-    :set(file, heading, value, names, options) =>
-      set_cells(file.path(), heading, value, names, options.matching, options.out?.path())
+    :set(file, heading, value, names, options) => {
+      request = cells.Request { heading, value, names, matching: options.matching }
+      set(file.path(), request, options.out?.path())
+    }
   }
 }
 
@@ -201,25 +203,27 @@ fn write_pages(source: Source, source_file: Path, folder: Path, extension: Str) 
   }
 }
 
+fn retire(source_file: Path, names: [Text], matching: Text?, out: Path?) {
+  rewrite(source_file, out, source => {
+    rows = selection.chosen_rows(names, matching, source.roster)
+    folding.retire(source, rows) else fail Refusal { message: "that would retire every edition" }
+  })
+}
+
 fn rewrite(source_file: Path, out: Path?, change: fn(Source) -> Text fails Refusal) {
   claim before deliver(target, _) { target == out and inputs_are_untouched() }
 
   deliver(out, _ => change(read_source(source_file)))
 }
 
-fn set_cells(
-  source_file: Path,
-  heading: Str,
-  value: Str,
-  names: [Text],
-  matching: Text?,
-  out: Path?,
-) {
+fn set(source_file: Path, request: cells.Request, out: Path?) {
   claim before deliver(target, _) { target == out and inputs_are_untouched() }
 
   warnings = deliver(out, (edit found) => {
     text = read_source_text(source_file)
-    set(parse_source(source_file, text), text, heading, value, names, matching, edit found)
+    outcome = cells.apply(request, text, parse_source(source_file, text))
+    found.append(outcome.warnings)
+    outcome.text
   })
 
   for warning in warnings { io.print_error("editions: warning: {warning}") }
@@ -283,61 +287,6 @@ fn standard_error() -> Path { "/dev/stderr" }
 // No input has been read yet, or compared with the output.
 spec fn inputs_are_untouched() -> Bool {
   io.read never called and io.read_text never called and io.is_same_file never called
-}
-
-fn retire(source: Source, names: [Text], matching: Text?) -> Text {
-  rows = chosen_rows(names, matching, source.roster)
-  folding.retire(source, rows) else fail Refusal { message: "that would retire every edition" }
-}
-
-fn set(
-  source: Source,
-  text: Str,
-  heading: Str,
-  value: Str,
-  names: [Text],
-  matching: Text?,
-  edit warnings: List<Text>,
-) -> Text {
-  // Each chosen edition gets the value under this heading, and no other cell changes.
-  claim if succeeds {
-    reader.parse(result) returns after
-      and after.roster.columns == source.roster.columns
-      and after.roster.editions.size == source.roster.editions.size
-      and every row, edition in source.roster.editions {
-        every at, before in edition.values {
-          is_set = source.roster.columns[at] == heading
-            and is_chosen(edition, names, matching, source.roster)
-          after.roster.editions[row].values[at]
-            == if is_set { cell_for(heading, value) } else { before }
-        }
-      }
-  }
-
-  column = source.roster.column_named(heading)
-    else fail Refusal { message: "the table has no column '{heading}'" }
-
-  if column == roster.name_column {
-    fail Refusal { message: "'{heading}' names the editions, so it can't be set" }
-  }
-
-  cell = cell_for(heading, value)
-  rows = chosen_rows(names, matching, source.roster)
-  warnings.append(cells.warnings_for(source, rows, column, cell))
-  if source.roster.is_value_column(column) {
-    cells.set_value(text, source, rows, column, cell)
-  } else {
-    cells.set_trait(text, source, rows, column, cell)
-  }
-}
-
-// In an argument, bytes that aren't UTF-8 are escaped, and the escapes mustn't get into a cell.
-fn cell_for(heading: Str, argument: Str) -> Text {
-  typed = system.raw_name_bytes(argument)
-  value = typed.utf8() else fail Refusal { message: "the value for '{heading}' isn't UTF-8 text" }
-  roster.cell_from(value) else fail Refusal {
-    message: "the value for '{heading}' has a line break or a control character",
-  }
 }
 
 fn copy_files(roster: Roster, folder: Path, extension: Str) -> List<Path> {
