@@ -18,13 +18,11 @@ import ./writer
 // What `set` was asked to do, as it was typed. `matching` is the condition after --where.
 pub data Request { heading: Str, value: Str, names: [Text], matching: Text? }
 
-// `text` is the new source.
-pub data Outcome { text: Text, warnings: List<Text> = [] }
-
-pub fn apply(request: Request, text: Str, source: Source) -> Outcome {
+// Returns the new source, and any warnings about it.
+pub fn apply(request: Request, text: Str, source: Source) -> (Text, List<Text>) {
   // Each chosen edition gets the value under this heading, and no other cell changes.
   claim if succeeds {
-    reader.parse(result.text) returns after
+    reader.parse(result.0) returns after
       and after.roster.columns == source.roster.columns
       and after.roster.editions.size == source.roster.editions.size
       and every row, edition in source.roster.editions {
@@ -41,12 +39,9 @@ pub fn apply(request: Request, text: Str, source: Source) -> Outcome {
   cell = cell_for(request.heading, request.value)
   rows = chosen_rows(request.names, request.matching, source.roster)
   if source.roster.is_value_column(column) {
-    Outcome {
-      text: set_value(text, source, rows, column, cell),
-      warnings: warnings_for(source, rows, column, cell),
-    }
+    (set_value(text, source, rows, column, cell), warnings_for(source, rows, column, cell))
   } else {
-    Outcome { text: set_trait(text, source, rows, column, cell) }
+    (set_trait(text, source, rows, column, cell), [])
   }
 }
 

@@ -107,7 +107,7 @@ fn fold(table_file: Path, folder: Path, extension: Str, out: Path?) {
   claim before io.read_text(input, _) { differs_from(input, out) }
   claim before deliver(target, _) { target == out and inputs_are_untouched() }
 
-  deliver(out, _ => {
+  deliver(out, () => {
     (editions, copies) = read_editions(table_file, folder, extension, out)
     folding.fold(editions, copies)
   })
@@ -119,7 +119,7 @@ fn add_editions(source_file: Path, table_file: Path, folder: Path, extension: St
   claim before io.read_text(input, _) { differs_from(input, out) }
   claim before deliver(target, _) { target == out and inputs_are_untouched() }
 
-  deliver(out, _ => {
+  deliver(out, () => {
     (newcomers, copies) = read_editions(table_file, folder, extension, out)
     folding.add(read_source(source_file), newcomers, copies) catch roster.Clash(clash) {
       fail Refusal { message: "{table_file}: {clash.message}" }
@@ -149,7 +149,7 @@ fn expand(source_file: Path, name: Str, out: Path?) {
   claim before read_source(input) { differs_from(input, out) }
   claim before deliver(target, _) { target == out and inputs_are_untouched() }
 
-  deliver(out, _ => {
+  deliver(out, () => {
     protect_input(source_file, out)
     source = read_source(source_file)
     edition = source.roster.editions.first_where(edition => edition.name() == name)
@@ -213,62 +213,80 @@ fn retire(source_file: Path, names: [Text], matching: Text?, out: Path?) {
 fn rewrite(source_file: Path, out: Path?, change: fn(Source) -> Text fails Refusal) {
   claim before deliver(target, _) { target == out and inputs_are_untouched() }
 
-  deliver(out, _ => change(read_source(source_file)))
+  deliver(out, () => change(read_source(source_file)))
 }
 
 fn set(source_file: Path, request: cells.Request, out: Path?) {
-  claim before deliver(target, _) { target == out and inputs_are_untouched() }
+  claim before deliver_with_note(target, _) { target == out and inputs_are_untouched() }
 
-  warnings = deliver(out, (edit found) => {
+  warnings = deliver_with_note(out, () => {
     text = read_source_text(source_file)
-    outcome = cells.apply(request, text, parse_source(source_file, text))
-    found.append(outcome.warnings)
-    outcome.text
+    cells.apply(request, text, parse_source(source_file, text))
   })
 
   for warning in warnings { io.print_error("editions: warning: {warning}") }
 }
 
 // Saves or prints what `make` returns. Other runs can't replace the output while `make` runs, so
-// that's the place to read an input that may be the same file, or to ask whether it is. It may
-// run again there, so it can't print its warnings, and those of its last run are returned.
-fn deliver(
+// that's the place to read an input that may be the same file, or to ask whether it is.
+fn deliver(out: Path?, make: readonly fn() -> Text fails Refusal | io.Error) {
+  claim before deliver_with_note(target, _) { target == out }
+
+  deliver_with_note(out, () => (make(), ()))
+}
+
+// `make` may run more than once, so it can't report anything itself. It gives a note with each
+// text, and this returns the note on the text that was written.
+fn deliver_with_note<Note: Owned>(
   out: Path?,
-  make: readonly fn(edit List<Text>) -> Text fails Refusal | io.Error,
-) -> ignorable List<Text> {
+  make: readonly fn() -> (Text, Note) fails Refusal | io.Error,
+) -> Note {
   claim before io.update(target, _, _, _) { out == target }
-  claim before io.save_or_print(target, _) { target == out }
+  claim before io.save_or_print(target, _) {
+    target == out and if out is some(file) { is_stream(file) }
+  }
 
-  var warnings = List<Text>()
+  destination = destination_of(out)
+  if destination is :file(file) and try_to_replace(file, make) is some(note) { return note }
 
-  // A link to a standard stream is never tried as a file, since the library would report a denial.
-  if out is some(file) and is_link_to(file, "/dev/stdout") {
-    text = make(edit warnings)
+  (text, note) = make()
+  if destination is :link_to_stdout {
     io.with_stdout(add => add(text))
-    return warnings
+  } else {
+    io.save_or_print(out, add => add(text))
   }
 
-  if out is some(file)
-      and not (io.stat(file) is some(stat) and stat.kind is not :file)
-      and not is_link_to(file, standard_error()) {
-    var has_turn = false
-    {
-      io.update(file, _ => {
-        has_turn = true
-        warnings.clear()
-        make(edit warnings).into_bytes()
-      })
+  note
+}
 
-      return warnings
-    } catch io.Error(error) {
-      // A link such as /dev/fd/3 is a stream, even if that's going to a plain file.
-      if has_turn or error.reason is not :invalid | :denied or not is_link(file) { fail error }
-    }
+type Destination = file(Path) | link_to_stdout | stream
+
+// A link to a standard stream is never tried as a file, since the library would report a denial.
+fn destination_of(out: Path?) -> Destination {
+  file = out else return :stream
+  if is_link_to(file, "/dev/stdout") { return :link_to_stdout }
+  if io.stat(file) is some(stat) and stat.kind is not :file { return :stream }
+  if is_link_to(file, standard_error()) { :stream } else { :file(file) }
+}
+
+// Returns none, without calling `make`, for a link such as /dev/fd/3. That's a stream, even if it's
+// going to a plain file.
+fn try_to_replace<Note>(
+  file: Path,
+  make: readonly fn() -> (Text, Note) fails Refusal | io.Error,
+) -> Note? {
+  var has_turn = false, last_note: Note? = none
+  io.update(file, _ => {
+    has_turn = true
+    (text, note) = make()
+    last_note = note
+    text.into_bytes()
+  }) catch io.Error(error) {
+    if has_turn or error.reason is not :invalid | :denied or not is_link(file) { fail error }
+    return none
   }
 
-  text = make(edit warnings)
-  io.save_or_print(out, add => add(text))
-  warnings
+  last_note else panic("an update that succeeds has made its text")
 }
 
 fn is_read_once(file: Path) -> Bool { not (io.stat(file) is some(stat) and stat.kind is :file) }
