@@ -40,7 +40,7 @@ pub fn with_edition(
     }
   }
 
-  merge_repeats(paired(alignment, edition, items))
+  join_duplicates(paired(alignment, edition, items))
 }
 
 // A sentence of one edition, or a part of one. It's only paired with a passage that has its text
@@ -58,7 +58,8 @@ pub fn with_ties_first(
 ) -> List<Passage> {
   known = BitSet.of(alignment.filter_map(passage => passage.tie))
   anchors = items.filter(item => item.tie is some(tie) and known.has(tie))
-  anchored = merge_if(paired(alignment, edition, anchors), passage => passage.tie is not none)
+  anchored =
+    join_duplicates_if(paired(alignment, edition, anchors), passage => passage.tie is not none)
 
   var merged = List<Passage>(), gap = List<Passage>(), done = 0
   for passage in take anchored {
@@ -123,28 +124,31 @@ fn partners_of(alignment: [Passage], items: [Item]) -> List<Size?> {
   partners
 }
 
-// Joins passages that have the same text and tie, wherever no edition's order keeps them apart. A
-// diff misses these, since it takes the alignment's order as fixed even between passages that no
-// edition has together. Only tied passages can keep tied ones apart.
-pub fn merge_repeats(take alignment: List<Passage>) -> List<Passage> {
-  merge_if(alignment, _ => true)
+// Joins duplicates, which are passages with the same text and tie, wherever no edition's order
+// keeps them apart. A diff misses these, since it takes the alignment's order as fixed even between
+// passages that no edition has together. Only tied passages can keep tied ones apart.
+pub fn join_duplicates(take alignment: List<Passage>) -> List<Passage> {
+  join_duplicates_if(alignment, _ => true)
 }
 
-fn merge_if(take alignment: List<Passage>, is_wanted: fn(Passage) -> Bool) -> List<Passage> {
+fn join_duplicates_if(
+  take alignment: List<Passage>,
+  is_wanted: fn(Passage) -> Bool,
+) -> List<Passage> {
   var merged = List<Passage>(), holders = Map<Text, BitSet>()
   for passage in take alignment {
     edit earlier = holders.get_or_insert(passage.text, BitSet.new())
-    twin = if is_wanted(passage) { find_twin(merged, passage, earlier) } else { none }
+    found = if is_wanted(passage) { find_duplicate(merged, passage, earlier) } else { none }
     earlier.add_all(passage.editions)
-    if twin is some(at) { join(edit merged, at, passage) } else { merged.push(passage) }
+    if found is some(at) { join(edit merged, at, passage) } else { merged.push(passage) }
   }
 
   merged
 }
 
-// Finds a passage with the same text and tie that needn't come before `passage`, the next in line.
+// Finds a duplicate that needn't come before `passage`, the next in line.
 // `holders` are the editions that have this text somewhere in the alignment.
-fn find_twin(alignment: [Passage], passage: Passage, holders: BitSet) -> Size? {
+fn find_duplicate(alignment: [Passage], passage: Passage, holders: BitSet) -> Size? {
   // These editions have a passage, here or later, that has to come before this one.
   var bound = copy passage.editions
   if bound.has_all(holders) { return none }
@@ -165,13 +169,13 @@ fn gives_way(other: Passage, passage: Passage) -> Bool {
   other.tie is none and passage.tie is not none
 }
 
-// Joins `passage` to its twin, and moves whatever has to come before it ahead of them. A passage
-// that has to be on both sides is written twice, each time for some of its editions.
-fn join(edit alignment: List<Passage>, twin_at: Size, passage: Passage) {
-  var between = alignment.split_off(twin_at + 1)
-  var twin = alignment.remove(twin_at), bound = copy passage.editions
+// Joins `passage` to its duplicate, and moves whatever has to come before it ahead of them. A
+// passage that has to be on both sides is written twice, each time for some of its editions.
+fn join(edit alignment: List<Passage>, duplicate_at: Size, passage: Passage) {
+  var between = alignment.split_off(duplicate_at + 1)
+  var duplicate = alignment.remove(duplicate_at), bound = copy passage.editions
   var before = List<Passage>(), after = List<Passage>()
-  followers = if passage.tie is none { BitSet.new() } else { followers_of(twin, between) }
+  followers = if passage.tie is none { BitSet.new() } else { followers_of(duplicate, between) }
   while between.pop() is some(other) {
     if not other.editions.has_any(bound) {
       after.push(other)
@@ -187,11 +191,11 @@ fn join(edit alignment: List<Passage>, twin_at: Size, passage: Passage) {
     }
   }
 
-  twin.editions.add_all(passage.editions)
+  duplicate.editions.add_all(passage.editions)
   before.reverse()
   after.reverse()
   alignment.append(before)
-  alignment.push(twin)
+  alignment.push(duplicate)
   alignment.append(after)
 }
 

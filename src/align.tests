@@ -18,9 +18,9 @@ test "a sentence is repeated if the editions disagree about its place" {
   expect shown(aligned(["A. B. C.", "B. C. A."])) == "A.0 B.01 C.01 A.1"
 }
 
-test "twins stay apart if a chain of other editions' passages orders them" {
-  expect shown(merge_repeats(passages_of("A0 B01 C12 A2"))) == "A0 B01 C12 A2"
-  expect shown(merge_repeats(passages_of("A0 B03 C12 A2"))) == "C12 A02 B03"
+test "duplicates stay apart if a chain of other editions' passages orders them" {
+  expect shown(join_duplicates(passages_of("A0 B01 C12 A2"))) == "A0 B01 C12 A2"
+  expect shown(join_duplicates(passages_of("A0 B03 C12 A2"))) == "C12 A02 B03"
 }
 
 type Letter = a | b | c | d
@@ -54,14 +54,14 @@ fn tied(passages: Str) -> List<Passage> {
   })
 }
 
-test "an untied passage is written twice to let tied twins join" {
-  expect shown(merge_repeats(tied("A0 x01 A1"))) == "x1 A01 x0"
-  expect shown(merge_repeats(tied("A0 x01 B1 y12 A2"))) == "y2 A02 x01 B1 y1"
-  expect shown(merge_repeats(tied("A0 B01 A1"))) == "A0 B01 A1"
+test "an untied passage is written twice to let tied duplicates join" {
+  expect shown(join_duplicates(tied("A0 x01 A1"))) == "x1 A01 x0"
+  expect shown(join_duplicates(tied("A0 x01 B1 y12 A2"))) == "y2 A02 x01 B1 y1"
+  expect shown(join_duplicates(tied("A0 B01 A1"))) == "A0 B01 A1"
 }
 
 test "an untied passage stays shared if it isn't in the way" {
-  expect shown(merge_repeats(tied("A0 x12 A1"))) == "x12 A01"
+  expect shown(join_duplicates(tied("A0 x12 A1"))) == "x12 A01"
 }
 
 test "tied items are paired first, in whatever order the alignment has them" {

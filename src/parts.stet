@@ -101,7 +101,7 @@ pub fn shared_by_hand(alignment: [Passage], sentences: [List<Str>]) -> BitSet {
 }
 
 // Makes a sentence one passage again wherever none of its parts is shared apart from the rest.
-pub fn rejoin(alignment: [Passage], sentences: [List<Str>]) -> List<Passage> {
+pub fn make_whole(alignment: [Passage], sentences: [List<Str>]) -> List<Passage> {
   var splits = Map<Size, List<Part>>(), needed = shared_by_hand(alignment, sentences)
   for edition, of_edition in sentences {
     for parts in parts_of(alignment, edition, of_edition) {

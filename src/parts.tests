@@ -33,7 +33,7 @@ test "a passage is cut where a sentence ends" {
 }
 
 test "parts are joined again only if every edition has them together, in the same sentence" {
-  expect shown(rejoin(passages_of("a01 x2 b01"), [["ab"], ["ab"], ["x"]])) == "ab01 x2"
-  expect shown(rejoin(passages_of("a01 b01"), [["ab"], ["a b"]])) == "a01 b01"
-  expect shown(rejoin(passages_of("a01 b0 a0 b01"), [["ab", "ab"], ["ab"]])) == "a01 b0 a0 b01"
+  expect shown(make_whole(passages_of("a01 x2 b01"), [["ab"], ["ab"], ["x"]])) == "ab01 x2"
+  expect shown(make_whole(passages_of("a01 b01"), [["ab"], ["a b"]])) == "a01 b01"
+  expect shown(make_whole(passages_of("a01 b0 a0 b01"), [["ab", "ab"], ["ab"]])) == "a01 b0 a0 b01"
 }

@@ -5,8 +5,8 @@
 // The alignment starts as a guess that treats all sentences alike. Each section in which that has
 // kept a single sentence apart is aligned again, and the others stay as they are.
 import bitset { BitSet }
-import ./align { Item, merge_repeats }
-import ./parts { cut_alike, rejoin }
+import ./align { Item, join_duplicates }
+import ./parts { cut_alike, make_whole }
 import ./passage { Passage }
 import ./sentences { sentences_of }
 import ./ties { Ties }
@@ -19,7 +19,7 @@ pub fn align_all(passages: [Passage], texts: [Text], earlier_count: Size) -> Lis
   singles = singles_in(sentences)
   given = cut_alike(passages, sentences[..earlier_count], singles)
   teams = twins.teams_of(texts, given, sentences[..earlier_count])
-  alignment = align_each(
+  alignment = align_teams(
     twins.for_teams(given, teams),
     teams.map(team => texts[team[0]][..]),
     teams.map(team => copy sentences[team[0]]),
@@ -31,7 +31,7 @@ pub fn align_all(passages: [Passage], texts: [Text], earlier_count: Size) -> Lis
 }
 
 // Here and below, an edition stands for its whole team.
-fn align_each(
+fn align_teams(
   given: [Passage],
   texts: [Str],
   sentences: [List<Str>],
@@ -40,7 +40,7 @@ fn align_each(
 ) -> List<Passage> {
   earlier = sentences[..earlier_count]
   splits = align.Splits.of(given, earlier)
-  var guess = merge_repeats(given)
+  var guess = join_duplicates(given)
   for edition in earlier_count..texts.size {
     guess = align.with_edition(guess, edition, texts[edition], splits)
   }
@@ -51,7 +51,7 @@ fn align_each(
   if splits.is_empty() { return joined }
 
   // A sentence whose parts found nothing to share may still be shared whole.
-  merge_repeats(rejoin(joined, sentences))
+  join_duplicates(make_whole(joined, sentences))
 }
 
 fn singles_in(sentences: [List<Str>]) -> Set<Str> {
@@ -86,7 +86,7 @@ fn mend(guess: [Passage], tied: [List<Passage>], edition_count: Size) -> List<Pa
 // Returns none if the section's tied passages are already joined as far as they can be.
 fn realign(section: [Passage], edition_count: Size) -> List<Passage>? {
   tied = section.filter(passage => passage.tie is not none)
-  frame = merge_repeats(tied)
+  frame = join_duplicates(tied)
   if frame.size == tied.size { return none }
 
   // The editions may disagree about the order of the ties, but never about that of the frame. So
@@ -109,5 +109,5 @@ fn realign(section: [Passage], edition_count: Size) -> List<Passage>? {
   }
 
   for edit passage in alignment { passage.tie = none }
-  merge_repeats(alignment)
+  join_duplicates(alignment)
 }

@@ -1,7 +1,7 @@
 // Twins are editions with the same wording, whatever their values are. They take the same branches,
 // but for the sentences that an editor has split differently for them.
 import bitset { BitSet }
-import ./align { merge_repeats }
+import ./align { join_duplicates }
 import ./parts { Part, parts_of, shared_by_hand }
 import ./passage { Passage }
 import ./ties { Ties }
@@ -78,7 +78,7 @@ pub fn reunite(
     divided = ties.divide(alignment, sentences).flatten()
     strays = strays_in(divided, twins.values(), sentences, ties, is_together)
     if strays.is_empty() { break }
-    alignment = merge_repeats(join_strays(divided, strays))
+    alignment = join_duplicates(join_strays(divided, strays))
   }
 
   alignment
@@ -135,5 +135,5 @@ fn join_strays(alignment: [Passage], strays: [Stray]) -> List<Passage> {
     }
   }
 
-  merge_repeats(tied).map(passage => Passage { ..passage, tie: none })
+  join_duplicates(tied).map(passage => Passage { ..passage, tie: none })
 }
