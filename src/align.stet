@@ -3,7 +3,7 @@
 import bitset { BitSet }
 import diff
 import ./parts { parts_of }
-import ./passage { Passage }
+import ./passage { Passage, Tie }
 import ./sentences { sentences_of }
 
 // The sentences that an editor has split by hand, with a tag inside them, and the parts of each.
@@ -45,7 +45,7 @@ pub fn with_edition(
 
 // A sentence of one edition, or a part of one. It's only paired with a passage that has its text
 // and its tie.
-pub data Item { text: Str, tie: Size? = none }
+pub data Item { text: Str, tie: Tie? = none }
 
 fn item_of(passage: Passage) -> Item { Item { text: passage.text, tie: passage.tie } }
 
@@ -56,7 +56,7 @@ pub fn with_ties_first(
   edition: Size,
   items: [Item],
 ) -> List<Passage> {
-  known = BitSet.of(alignment.filter_map(passage => passage.tie))
+  known = Set.of(alignment.filter_map(passage => passage.tie))
   anchors = items.filter(item => item.tie is some(tie) and known.has(tie))
   anchored =
     join_duplicates_if(paired(alignment, edition, anchors), passage => passage.tie is not none)

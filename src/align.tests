@@ -50,7 +50,10 @@ test "no sentence is repeated if the editions agree on the order" (editions: Lis
 // A capital letter is tied to others like it, and a small one isn't.
 fn tied(passages: Str) -> List<Passage> {
   passages_of(passages).map(it => {
-    Passage { ..it, tie: if it.text[0] is 'A'..='Z' { Size(it.text[0]) } else { none } }
+    Passage {
+      ..it,
+      tie: if it.text[0] is 'A'..='Z' { Tie.sharing(Size(it.text[0])) } else { none },
+    }
   })
 }
 

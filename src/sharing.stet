@@ -100,7 +100,7 @@ fn realign(section: [Passage], edition_count: Size) -> List<Passage>? {
         items.push(Item { text: passage.text })
       } else {
         while not frame[position].editions.has(edition) { position += 1 }
-        items.push(Item { text: passage.text, tie: position })
+        items.push(Item { text: passage.text, tie: :in_frame(position) })
         position += 1
       }
     }

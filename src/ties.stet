@@ -3,7 +3,7 @@
 import bitset { BitSet }
 import graph { UnionFind }
 import ./parts { parts_of, shared_by_hand }
-import ./passage { Passage }
+import ./passage { Passage, Tie }
 
 // Where a part begins in one edition's text.
 data Place { edition: Size, sentence: Size, in_sentence: Size }
@@ -56,7 +56,7 @@ pub fn Ties.divide(edit self, alignment: [Passage], sentences: [List<Str>]) -> L
       for part in parts {
         number = @of_singles.get((part.sentence, part.in_sentence))
           else @by_hand.get(Place { edition, sentence, in_sentence: part.in_sentence })
-        tie = number.map(it => @sets.find(it))
+        tie = number.map(it => Tie.sharing(@sets.find(it)))
         edit passages = divided[part.passage]
         if edit passages.first_where(it => it.tie == tie) is some(passage) {
           passage.editions.add(edition)

@@ -3,7 +3,7 @@
 import bitset { BitSet }
 import ./align { join_duplicates }
 import ./parts { Part, parts_of, shared_by_hand }
-import ./passage { Passage }
+import ./passage { Passage, Tie }
 import ./ties { Ties }
 
 // Editions that are aligned as one, by the first of them. These are their rows, in order.
@@ -118,13 +118,13 @@ fn strays_in(
 // ties of its own, so that nothing else is joined first and gets in the way.
 fn join_strays(alignment: [Passage], strays: [Stray]) -> List<Passage> {
   var pieces = List.filled_by(alignment.size, at => {
-    Map.of_pairs([(strays.size + at, copy alignment[at].editions)])
+    Map.of_pairs([(Tie.left_behind(at), copy alignment[at].editions)])
   })
 
-  for tie, stray in strays {
+  for number, stray in strays {
     for (edition, at) in stray {
-      pieces[at].get_or_insert(strays.size + at, BitSet.new()).remove(edition)
-      pieces[at].get_or_insert(tie, BitSet.new()).add(edition)
+      pieces[at].get_or_insert(:left_behind(at), BitSet.new()).remove(edition)
+      pieces[at].get_or_insert(:stray(number), BitSet.new()).add(edition)
     }
   }
 
