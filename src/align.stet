@@ -2,39 +2,21 @@
 // which every edition finds its own sentences in order. It leaves out the spacing between them.
 import bitset { BitSet }
 import diff
-import ./parts { parts_of }
 import ./passage { Passage, Tie }
-import ./sentences { sentences_of }
+import ./splits { Split }
 
-// The sentences that an editor has split by hand, with a tag inside them, and the parts of each.
-pub type Splits { parts: Map<Text, List<Text>> = Map() }
-
-pub fn Splits.of(alignment: [Passage], sentences: [List<Str>]) -> Splits {
-  var splits = Splits {}
-  for edition, of_edition in sentences {
-    for parts in parts_of(alignment, edition, of_edition) {
-      if parts.size > 1 {
-        splits.parts[parts[0].sentence] = parts.map(part => copy part.text)
-      }
-    }
-  }
-
-  splits
-}
-
-pub fn Splits.is_empty(self) -> Bool { @parts.is_empty() }
-
-// Adds an edition that the alignment doesn't have yet.
+// Adds an edition that the alignment doesn't have yet. A sentence that's in `splits` is added in
+// the same parts.
 pub fn with_edition(
   take alignment: List<Passage>,
   edition: Size,
-  text: Str,
-  splits: Splits = Splits {},
+  sentences: [Str],
+  splits: Map<Str, Split> = Map(),
 ) -> List<Passage> {
   var items = List<Item>()
-  for sentence in sentences_of(text) {
-    if splits.parts.get(sentence) is some(parts) {
-      for part in parts { items.push(Item { text: part }) }
+  for sentence in sentences {
+    if splits.get(sentence) is some(split) {
+      for part in split.parts { items.push(Item { text: part.text }) }
     } else {
       items.push(Item { text: sentence })
     }

@@ -1,8 +1,12 @@
 import ./helpers { passages_of, shown }
+import ./sentences { sentences_of }
 
 fn aligned(texts: [Text]) -> List<Passage> {
   var alignment = List<Passage>()
-  for edition, text in texts { alignment = with_edition(alignment, edition, text) }
+  for edition, text in texts {
+    alignment = with_edition(alignment, edition, sentences_of(text))
+  }
+
   alignment
 }
 

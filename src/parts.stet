@@ -82,47 +82,3 @@ fn cuts_for(alignment: [Passage], sentences: [List<Str>], singles: Set<Str>) -> 
 
   cuts
 }
-
-// Returns the positions of the passages that aren't the same part of the same sentence in all of
-// their editions. That leaves out a split whose other editions have been retired.
-pub fn shared_by_hand(alignment: [Passage], sentences: [List<Str>]) -> BitSet {
-  var shared = BitSet.new(), first_uses: List<Part?> = List.filled(alignment.size, none)
-  for edition, of_edition in sentences {
-    for part in parts_of(alignment, edition, of_edition).flatten() {
-      if first_uses[part.passage] is some(first) {
-        if part != first { shared.add(part.passage) }
-      } else {
-        first_uses[part.passage] = part
-      }
-    }
-  }
-
-  shared
-}
-
-// Makes a sentence one passage again wherever none of its parts is shared apart from the rest.
-pub fn make_whole(alignment: [Passage], sentences: [List<Str>]) -> List<Passage> {
-  var splits = Map<Size, List<Part>>(), needed = shared_by_hand(alignment, sentences)
-  for edition, of_edition in sentences {
-    for parts in parts_of(alignment, edition, of_edition) {
-      if parts.size == 1 { continue }
-      first = parts[0].passage
-      splits[first] = parts
-      if parts.any(part => alignment[part.passage].editions != alignment[first].editions) {
-        needed.add(first)
-      }
-    }
-  }
-
-  var joined = List<Passage>(), absorbed = BitSet.new()
-  for at, passage in alignment {
-    if splits.get(at) is some(parts) and not parts.any(part => needed.has(part.passage)) {
-      for part in parts { absorbed.add(part.passage) }
-      joined.push(Passage { ..passage, text: parts[0].sentence })
-    } else if not absorbed.has(at) {
-      joined.push(passage)
-    }
-  }
-
-  joined
-}

@@ -31,9 +31,3 @@ test "a cut goes on to the other sentences that share the passage" {
 test "a passage is cut where a sentence ends" {
   expect cut("A。0 」B01", [["A。」", "B"], ["」B"]], []) == "A。0 」01 B01"
 }
-
-test "parts are joined again only if every edition has them together, in the same sentence" {
-  expect shown(make_whole(passages_of("a01 x2 b01"), [["ab"], ["ab"], ["x"]])) == "ab01 x2"
-  expect shown(make_whole(passages_of("a01 b01"), [["ab"], ["a b"]])) == "a01 b01"
-  expect shown(make_whole(passages_of("a01 b0 a0 b01"), [["ab", "ab"], ["ab"]])) == "a01 b0 a0 b01"
-}

@@ -2,13 +2,23 @@
 // single sentences, which no edition has more than once, and then the repeated ones. Editions with
 // the same text share all of it.
 //
-// The alignment starts as a guess that treats all sentences alike. Each section in which that has
-// kept a single sentence apart is aligned again, and the others stay as they are.
+// The steps, in order:
+// 1. Cut. A source's passages are cut until a single sentence has the same parts in every edition.
+// 2. Form teams. Twins, which are editions with the same text, go on as one edition, unless they
+//    share different parts by hand.
+// 3. Guess. Duplicate passages are joined and the newcomers added, with all sentences treated
+//    alike.
+// 4. Mend. Each section in which the guess has kept a single sentence apart is aligned again, and
+//    the others stay as they are.
+// 5. Reunite. Twins in different teams get the same passages, as far as their splits allow.
+// 6. Make whole. A split sentence whose parts found nothing to share is one passage again, and may
+//    then be shared whole.
 import bitset { BitSet }
 import ./align { Item, join_duplicates }
-import ./parts { cut_alike, make_whole }
+import ./parts { cut_alike }
 import ./passage { Passage }
 import ./sentences { sentences_of }
+import ./splits { Splits, make_whole }
 import ./ties { Ties }
 import ./twins
 
@@ -18,7 +28,7 @@ pub fn align_all(passages: [Passage], texts: [Text], earlier_count: Size) -> Lis
   sentences = texts.map(text => sentences_of(text))
   singles = singles_in(sentences)
   given = cut_alike(passages, sentences[..earlier_count], singles)
-  teams = twins.teams_of(texts, given, sentences[..earlier_count])
+  teams = twins.teams_of(texts, Splits.of(given, sentences[..earlier_count]))
   alignment = align_teams(
     twins.for_teams(given, teams),
     teams.map(team => texts[team[0]][..]),
@@ -30,7 +40,7 @@ pub fn align_all(passages: [Passage], texts: [Text], earlier_count: Size) -> Lis
   twins.for_rows(alignment, teams)
 }
 
-// Here and below, an edition stands for its whole team.
+// Takes steps 3 to 6. Here and below, an edition stands for its whole team.
 fn align_teams(
   given: [Passage],
   texts: [Str],
@@ -38,20 +48,17 @@ fn align_teams(
   earlier_count: Size,
   singles: Set<Str>,
 ) -> List<Passage> {
-  earlier = sentences[..earlier_count]
-  splits = align.Splits.of(given, earlier)
+  splits = Splits.of(given, sentences[..earlier_count])
+  by_text = splits.by_text()
   var guess = join_duplicates(given)
   for edition in earlier_count..texts.size {
-    guess = align.with_edition(guess, edition, texts[edition], splits)
+    guess = align.with_edition(guess, edition, sentences[edition], by_text)
   }
 
-  var ties = Ties.of(given, earlier, singles)
+  var ties = Ties.of(splits, singles)
   mended = mend(guess, ties.divide(guess, sentences), sentences.size)
-  joined = twins.reunite(mended, texts, sentences, edit ties)
-  if splits.is_empty() { return joined }
-
-  // A sentence whose parts found nothing to share may still be shared whole.
-  join_duplicates(make_whole(joined, sentences))
+  reunited = twins.reunite(mended, texts, sentences, edit ties)
+  if splits.is_empty() { reunited } else { join_duplicates(make_whole(reunited, sentences)) }
 }
 
 fn singles_in(sentences: [List<Str>]) -> Set<Str> {

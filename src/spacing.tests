@@ -4,7 +4,10 @@ import ./helpers { shown }
 
 fn laid_out(texts: [Text]) -> List<Passage> {
   var alignment = List<Passage>()
-  for edition, text in texts { alignment = align.with_edition(alignment, edition, text) }
+  for edition, text in texts {
+    alignment = align.with_edition(alignment, edition, sentences.sentences_of(text))
+  }
+
   with_spacing(arrange(alignment, texts.size), texts)
 }
 

@@ -2,8 +2,9 @@
 // edition, and so has a part that an editor has shared by hand. Other text has none.
 import bitset { BitSet }
 import graph { UnionFind }
-import ./parts { parts_of, shared_by_hand }
+import ./parts { parts_of }
 import ./passage { Passage, Tie }
+import ./splits { Splits }
 
 // Where a part begins in one edition's text.
 data Place { edition: Size, sentence: Size, in_sentence: Size }
@@ -16,24 +17,25 @@ pub type Ties {
   sets: UnionFind = UnionFind.new(),
 }
 
-// `given` is a source's alignment, cut alike but not yet joined, and `sentences` are its editions'.
-pub fn Ties.of(given: [Passage], sentences: [List<Str>], singles: Set<Str>) -> Ties {
+// `splits` are those of a source's alignment, cut alike but not yet joined.
+pub fn Ties.of(splits: Splits, singles: Set<Str>) -> Ties {
+  passage_count = splits.alignment.size
   var ties = Ties {}
   for sentence in singles {
-    ties.of_singles[(sentence, 0)] = given.size + ties.of_singles.size
+    ties.of_singles[(sentence, 0)] = passage_count + ties.of_singles.size
   }
 
-  shared = shared_by_hand(given, sentences)
-  for edition, of_edition in sentences {
-    for sentence, parts in parts_of(given, edition, of_edition) {
-      is_shared = parts.any(part => shared.has(part.passage))
-      for part in parts {
+  for edition in 0..splits.edition_count() {
+    for split in splits.in_edition(edition) {
+      is_shared = splits.is_shared(split)
+      for part in split.parts {
         if is_shared {
-          ties.by_hand[Place { edition, sentence, in_sentence: part.in_sentence }] = part.passage
+          place = Place { edition, sentence: split.sentence, in_sentence: part.in_sentence }
+          ties.by_hand[place] = part.passage
         }
 
         if not singles.has(part.sentence) { continue }
-        next = given.size + ties.of_singles.size
+        next = passage_count + ties.of_singles.size
         number = ties.of_singles.get_or_insert((part.sentence, part.in_sentence), next)
         _ = ties.sets.union(part.passage, number)
       }

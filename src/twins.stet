@@ -2,33 +2,24 @@
 // but for the sentences that an editor has split differently for them.
 import bitset { BitSet }
 import ./align { join_duplicates }
-import ./parts { Part, parts_of, shared_by_hand }
+import ./parts { Part, parts_of }
 import ./passage { Passage, Tie }
+import ./splits { Splits }
 import ./ties { Ties }
 
 // Editions that are aligned as one, by the first of them. These are their rows, in order.
 pub type Team = List<Size>
 
 // Puts twins in one team if they share the same parts by hand, and a newcomer with its first twin.
-// `given` is a source's alignment, cut alike, and `earlier` has the sentences of its editions.
-pub fn teams_of(texts: [Text], given: [Passage], earlier: [List<Str>]) -> List<Team> {
-  shared = shared_by_hand(given, earlier)
-  var teams = Map<(Str, List<(Size, Part)>), Team>(), first_uses = Map<Str, List<(Size, Part)>>()
+// `splits` are those of a source, whose editions come first.
+pub fn teams_of(texts: [Text], splits: Splits) -> List<Team> {
+  earlier_count = splits.edition_count()
+  var teams = Map<(Str, List<(Size, Part)>), Team>(), first_twins = Map<Str, Size>()
   for row, text in texts {
-    var uses = List<(Size, Part)>()
-    if row >= earlier.size {
-      if first_uses.get(text) is some(first) { uses = first }
-    } else if not shared.is_empty() {
-      for sentence, parts in parts_of(given, row, earlier[row]) {
-        for part in parts {
-          if shared.has(part.passage) { uses.push((sentence, part)) }
-        }
-      }
-
-      _ = first_uses.get_or_insert(text, uses)
-    }
-
-    teams.get_or_insert((text, uses), []).push(row)
+    first_twin = first_twins.get_or_insert(text, row)
+    model = if row < earlier_count { row } else { first_twin }
+    shared = if model < earlier_count { splits.shared_by(model) } else { [] }
+    teams.get_or_insert((text, shared), []).push(row)
   }
 
   teams.values()
