@@ -95,7 +95,7 @@ fn branches_for(
 
     others.remove_all(group)
     body = nodes_for(passages_for(group, passages), group, lookup, inner_levels)
-    branches.push(Branch { condition: condition_for(group, others, lookup), body })
+    branches.push(Branch { condition: branch_condition(group, others, lookup), body })
   }
 
   branches
@@ -112,7 +112,8 @@ fn passages_for(group: BitSet, passages: [read Passage]) -> List<read Passage> {
   passages.filter(passage => passage.editions.has_any(group))
 }
 
-fn condition_for(wanted: BitSet, unwanted: BitSet, lookup: Lookup) -> Condition? {
+// Returns none, for an `else`, if no edition is unwanted.
+fn branch_condition(wanted: BitSet, unwanted: BitSet, lookup: Lookup) -> Condition? {
   claim (result is none) == unwanted.is_empty()
   claim if result is some(condition) {
     every row, edition in lookup.roster.editions {

@@ -1,6 +1,8 @@
 // Finds a short condition that tells some editions from others. Finding the very shortest is as
 // hard as set cover, so this is a greedy search that's run from several starts. It tries thousands
 // of clauses for one condition, so it works on sets of rows, and only spells out those that win.
+part proofs/search
+
 import bitset { BitSet }
 import ./condition { Clause, Condition, Term }
 import ./lookup { Cells, Lookup, is_exact }
@@ -34,6 +36,7 @@ pub fn condition_for(wanted: BitSet, unwanted: BitSet, lookup: Lookup) -> Condit
     invariant accepts_all(best, wanted, lookup.roster)
       and accepts_none(best, unwanted, lookup.roster)
     invariant accepts_none(terms, unwanted, lookup.roster)
+    invariant terms_are_sound(best, lookup.roster) and terms_are_sound(terms, lookup.roster)
 
     parts = likely_parts(remaining, unwanted, lookup).map(it => shortest_term(it, unwanted, lookup))
     for part in parts {
@@ -50,62 +53,8 @@ pub fn condition_for(wanted: BitSet, unwanted: BitSet, lookup: Lookup) -> Condit
   Condition { terms: best.map(draft => term_of(draft, lookup.roster)) }
 }
 
-spec fn passes(test: Test, row: Int) -> Bool { test.cells.rows.has(row) != test.is_negated }
-
-spec fn passes_all(tests: [Test], row: Int) -> Bool {
-  every test in tests { passes(test, row) }
-}
-
-// The test's rows are those that its clause would give, and it accepts its allowed cells.
-spec fn is_sound(test: Test, roster: Roster) -> Bool {
-  is_exact(test.cells, roster)
-    and is_exact(test.allowed, roster)
-    and every row in 0..roster.editions.size {
-      if test.allowed.rows.has(row) { passes(test, row) }
-    }
-}
-
-// These are the cells of all the wanted rows.
-spec fn suits(allowed: Cells, wanted: BitSet, roster: Roster) -> Bool {
-  is_exact(allowed, roster) and every row in 0..roster.editions.size {
-    if wanted.has(row) { allowed.rows.has(row) }
-  }
-}
-
-spec fn all_suit(tests: [Test], wanted: BitSet, roster: Roster) -> Bool {
-  every test in tests {
-    is_sound(test, roster) and suits(test.allowed, wanted, roster)
-  }
-}
-
-spec fn are_made_from(tests: [Test], choices: [Frozen<Cells>], roster: Roster) -> Bool {
-  every test in tests {
-    is_sound(test, roster) and any choice in choices { identical(test.allowed, choice) }
-  }
-}
-
-spec fn none_pass(tests: [Test], rows: BitSet, roster: Roster) -> Bool {
-  every row in 0..roster.editions.size {
-    if rows.has(row) { not passes_all(tests, row) }
-  }
-}
-
-spec fn accepts_all(terms: [Draft], rows: BitSet, roster: Roster) -> Bool {
-  every row in 0..roster.editions.size {
-    if rows.has(row) {
-      any term in terms { passes_all(term.tests, row) }
-    }
-  }
-}
-
-spec fn accepts_none(terms: [Draft], rows: BitSet, roster: Roster) -> Bool {
-  every term in terms {
-    none_pass(term.tests, rows, roster) and every test in term.tests { is_sound(test, roster) }
-  }
-}
-
 fn term_of(draft: Draft, roster: Roster) -> Term {
-  claim if every test in draft.tests { is_sound(test, roster) } {
+  claim if tests_are_sound(draft.tests, roster) {
     every row, edition in roster.editions { result.holds(edition) == passes_all(draft.tests, row) }
   }
 
@@ -147,6 +96,8 @@ fn completed(
   claim if accepts_none(old terms, unwanted, lookup.roster) {
     accepts_none(result, unwanted, lookup.roster)
   }
+
+  claim if terms_are_sound(old terms, lookup.roster) { terms_are_sound(result, lookup.roster) }
 
   var missed = copy wanted
   for at, term in terms {
@@ -197,25 +148,28 @@ fn likely_parts(wanted: BitSet, unwanted: BitSet, lookup: Lookup) -> List<BitSet
 
 // Returns a term that accepts all of `wanted` and none of `unwanted`.
 fn shortest_term(wanted: BitSet, unwanted: BitSet, lookup: Lookup) -> Draft {
-  claim all_suit(result.tests, wanted, lookup.roster)
-    and none_pass(result.tests, unwanted, lookup.roster)
+  claim tests_are_sound(result.tests, lookup.roster)
+  claim every test in result.tests { includes_rows(test.allowed, wanted, lookup.roster) }
+  claim none_pass(result.tests, unwanted, lookup.roster)
 
   // These are the wanted editions' cells, in each column that can reject some unwanted one.
-  var choices = List<Frozen<Cells>>()
+  var wanted_cells = List<Frozen<Cells>>()
   for column in lookup.tested {
-    invariant every choice in choices { suits(choice, wanted, lookup.roster) }
+    invariant every cells in wanted_cells {
+      is_exact(cells, lookup.roster) and includes_rows(cells, wanted, lookup.roster)
+    }
 
     allowed = lookup.cells_of(column, wanted)
-    if not allowed.rows.has_all(unwanted) { choices.push(Frozen.of(allowed)) }
+    if not allowed.rows.has_all(unwanted) { wanted_cells.push(Frozen.of(allowed)) }
   }
 
-  var best = term_from([], choices, unwanted, lookup)
+  var best = term_from([], wanted_cells, unwanted, lookup)
 
   // Some test has to reject the first unwanted edition, so try starting with each that can.
   first = BitSet.of([unwanted.first_from(0) else panic("some edition is unwanted")])
-  for allowed in choices {
+  for allowed in wanted_cells {
     start = test_on(allowed, first, lookup) else continue
-    term = term_from([start], choices, unwanted, lookup)
+    term = term_from([start], wanted_cells, unwanted, lookup)
     if term.cost < best.cost { best = term }
   }
 
@@ -225,14 +179,15 @@ fn shortest_term(wanted: BitSet, unwanted: BitSet, lookup: Lookup) -> Draft {
 // Adds whichever test rejects the most for its cost, until no unwanted edition is accepted.
 fn term_from(
   take tests: List<Test>,
-  choices: [Frozen<Cells>],
+  wanted_cells: [Frozen<Cells>],
   unwanted: BitSet,
   lookup: Lookup,
 ) -> Draft {
-  proved require are_made_from(tests, choices, lookup.roster)
-  proved require every choice in choices { is_exact(choice, lookup.roster) }
-  claim are_made_from(result.tests, choices, lookup.roster)
-    and none_pass(result.tests, unwanted, lookup.roster)
+  proved require tests_are_sound(tests, lookup.roster) and allow_wanted_cells(tests, wanted_cells)
+  proved require every cells in wanted_cells { is_exact(cells, lookup.roster) }
+  claim tests_are_sound(result.tests, lookup.roster)
+  claim allow_wanted_cells(result.tests, wanted_cells)
+  claim none_pass(result.tests, unwanted, lookup.roster)
 
   var accepted = accepted_by(tests, unwanted)
   while not accepted.is_empty() {
@@ -240,7 +195,7 @@ fn term_from(
       if unwanted.has(row) and passes_all(tests, row) { accepted.has(row) }
     }
 
-    test = best_test(choices, accepted, lookup)
+    test = best_test(wanted_cells, accepted, lookup)
     test.filter(edit accepted)
     tests.push(test)
   }
@@ -255,13 +210,13 @@ fn term_from(
   Draft { cost: tests.sum(test => test.cost(lookup)), tests }
 }
 
-fn best_test(choices: [Frozen<Cells>], unwanted: BitSet, lookup: Lookup) -> Test {
-  proved require every choice in choices { is_exact(choice, lookup.roster) }
-  claim are_made_from([result], choices, lookup.roster)
+fn best_test(wanted_cells: [Frozen<Cells>], unwanted: BitSet, lookup: Lookup) -> Test {
+  proved require every cells in wanted_cells { is_exact(cells, lookup.roster) }
+  claim is_sound(result, lookup.roster) and allow_wanted_cells([result], wanted_cells)
 
   var best: Test? = none, best_gain = 0.0
   count = unwanted.count()
-  for allowed in choices {
+  for allowed in wanted_cells {
     // A test lists at least one value, so most can be ruled out before they're made.
     rejected = F64(count - unwanted.count_shared(allowed.rows))
     if rejected / F64(clause_cost(allowed.column, 1, lookup)) <= best_gain { continue }
