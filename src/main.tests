@@ -297,22 +297,31 @@ test "a source that isn't UTF-8 is refused, and left as it is" with scenarios {
   })
 }
 
-// Every way to use page.src. The last would write a page over it, so it has to be refused.
-table Concurrent | arguments: Str {
-  retire_title   | "retire page.src yachts -o page.src"
-  retire_edition | "retire page.src garden-us -o ./page.src"
-  add            | "add page.src new.csv copies -o page.src"
-  simplify       | "simplify page.src -o page.src"
-  set            | "set page.src country gb --where country=uk -o page.src"
-  fold           | "fold editions.csv copies -o page.src"
-  replace        | "simplify garden.src -o page.src"
-  expand         | "expand page.src garden-us"
-  expand_over    | "expand page.src garden-us -o page.src"
+// Every way to use page.src, and whether it puts a new source there. The last would write a page
+// over it, so it has to be refused.
+table Use        | arguments: Str                            | replaces: Bool {
+  retire_title   | "retire page.src yachts -o page.src"      | true
+  retire_edition | "retire page.src garden-us -o ./page.src" | true
+  add            | "add page.src new.csv copies -o page.src" | true
+  simplify       | "simplify page.src -o page.src"           | true
+  set            | "set page.src country gb --where country=uk -o page.src" | true
+  fold           | "fold editions.csv copies -o page.src"    | true
+  replace        | "simplify garden.src -o page.src"         | true
+  expand         | "expand page.src garden-us"               | false
+  expand_over    | "expand page.src garden-us -o page.src"   | false
+}
+
+fn with_sources(scene: fn()) {
+  with_tool(() => {
+    write_file("page.src", listed_source)
+    write_file("garden.src", garden_source)
+    scene()
+  })
 }
 
 test "two commands at once act as if one ran after the other" with scenarios {
   set_time_limit(120s)
-  (first, second) = (each(Concurrent.all), each(Concurrent.all))
+  (first, second) = (each(Use.all), each(Use.all))
   with_sources(() => check_concurrent(first.arguments, second.arguments))
 }
 
@@ -322,24 +331,39 @@ test "expand doesn't write over a source that's being rewritten" with scenarios 
   })
 }
 
+// Runs `command` for the editions a, b and c at once, with each one's name in the place of NAME.
+fn expect_none_lost(before: Str, command: Str, after: Str) {
+  write_file("many.src", before)
+  names: List<Text> = ["a", "b", "c"]
+  sim.set_max_delay(4s)
+  outcomes = simulate(
+    only: [],
+    () => tasks.map(names, name => run_command("{command.replace("NAME", name)} -o many.src")),
+  )
+  expect outcomes.all(outcome => outcome == CommandResult {})
+  expect read_file("many.src") == after
+}
+
 test "of three changes at once, none is lost" with scenarios {
   with_tool(() => {
-    write_file("many.src", "edition\na\nb\nc\nd\n---\nHi")
-    names: List<Text> = ["a", "b", "c"]
-    sim.set_max_delay(4s)
-    outcomes = simulate(
-      only: [],
-      () => tasks.map(names, name => run_command("retire many.src {name} -o many.src")),
-    )
-    expect outcomes.all(outcome => outcome == CommandResult {})
-    expect read_file("many.src") == "edition\nd\n---\nHi"
+    expect_none_lost("edition\na\nb\nc\nd\n---\nHi", "retire many.src NAME", "edition\nd\n---\nHi")
   })
+}
+
+test "of three cells that are set at once, none is lost" with scenarios {
+  with_tool(
+    () => expect_none_lost(
+      "edition,x\na,\nb,\nc,\n---\nHi",
+      "set many.src x NAME NAME",
+      "edition,x\na,a\nb,b\nc,c\n---\nHi",
+    )
+  )
 }
 
 // What each command answered, and the source that they left.
 data Ending { results: List<CommandResult>, source: Text? }
 
-fn ending_in_order(commands: [Concurrent], order: [Size]) -> Ending {
+fn ending_in_order(commands: [Use], order: [Size]) -> Ending {
   var results = List.filled(commands.size, CommandResult {})
   for at in order { results[at] = run_command(commands[at].arguments) }
   ending = Ending { results, source: read_file("page.src") }
@@ -356,8 +380,7 @@ const orders_of_three: List<[Size; 3]> = [
   [2, 1, 0],
 ]
 
-test "three commands at once act as if they ran in some order" (commands: [Concurrent; 3])
-    with scenarios {
+test "three commands at once act as if they ran in some order" (commands: [Use; 3]) with scenarios {
   set_time_limit(120s)
   with_sources(() => {
     allowed = orders_of_three.map(order => ending_in_order(commands, order))
@@ -377,40 +400,25 @@ test "publish doesn't write over a source that's being rewritten" with scenarios
   })
 }
 
-test "whatever fails, a source is the old one or the new one" with scenarios {
-  with_tool(() => check_all_or_nothing("retire page.src yachts -o page.src", reads: [
-    "simplify page.src",
-  ]))
-}
-
-// The ways to put a new source in the place of an earlier one.
-const replacements: List<Text> = [
-  "retire page.src yachts -o page.src",
-  "add page.src new.csv copies -o page.src",
-  "simplify page.src -o page.src",
-  "fold editions.csv copies -o page.src",
-  "simplify garden.src -o page.src",
-  "set page.src country gb --where country=uk -o page.src",
-]
-
-fn with_sources(scene: fn()) {
-  with_tool(() => {
-    write_file("page.src", listed_source)
-    write_file("garden.src", garden_source)
-    scene()
-  })
+fn replacements() -> List<Text> {
+  Use.all.filter(it => it.replaces).map(it => copy it.arguments)
 }
 
 test "each of the commands that are interrupted below does change the source" with scenarios {
   with_sources(() => {
-    expect run_command(each(replacements)) == CommandResult {}
+    expect run_command(each(replacements())) == CommandResult {}
     expect read_file("page.src") != listed_source
   })
 }
 
 test "whatever fails, every command leaves the old source or the new, byte for byte"
     with scenarios {
-  with_sources(() => check_all_or_nothing(each(replacements)))
+  command = each(replacements())
+
+  // The files themselves are compared. For one command, so is what the next one reads from them.
+  is_read = command == Use.retire_title.arguments and each(false, true)
+  reads: List<Text> = if is_read { ["simplify page.src"] } else { [] }
+  with_sources(() => check_all_or_nothing(command, reads: reads))
 }
 
 test "whatever fails, a first source is whole or isn't there" with scenarios {
@@ -849,20 +857,6 @@ test "set takes a trait that a condition tests, if every edition keeps its text"
   })
 }
 
-test "of three cells that are set at once, none is lost" with scenarios {
-  with_tool(() => {
-    write_file("page.src", "edition,x\na,\nb,\nc,\n---\nHi")
-    names: List<Text> = ["a", "b", "c"]
-    sim.set_max_delay(4s)
-    outcomes = simulate(
-      only: [],
-      () => tasks.map(names, name => run_command("set page.src x {name} {name} -o page.src")),
-    )
-    expect outcomes.all(outcome => outcome == CommandResult {})
-    expect read_file("page.src") == "edition,x\na,a\nb,b\nc,c\n---\nHi"
-  })
-}
-
 // ## An old value that's left as plain text
 
 fn warning(value: Str, names: Str) -> Text {
@@ -932,7 +926,8 @@ type Bits = List<Bit> where it.size <= 5
 
 data Offer { bits: Bits, price: Price, is_chosen: Bool }
 
-// Tries the value at each character of the page, as the ticket words the rule.
+// Tries the value at each character of the page. A match has to lie wholly outside the value tags,
+// and can't have a digit beside it, or a `.` or `,` with a digit beyond.
 fn shows_plainly(value: Str, page: Str, price: Str) -> Bool {
   shown = page.replace("$", price).replace("%", "4").char_list()
   plain = page.replace("$", "$".repeat(price.char_count())).char_list()
@@ -986,42 +981,24 @@ test "set doesn't warn of a trait, or of a change that wasn't saved" with scenar
 
 const yearly_source = "edition,title,$price\na,g,£48\nb,g,£48\n---\nA year costs \{$price}.\n"
 
-fn expect_pages_at(price: Str) {
-  for name in ["a", "b"] {
-    expect read_file("pages/{name}.txt") == "A year costs {price}.\n"
+// What an editor does before she publishes again, and what she then gives to `publish`.
+table Correction | arguments: Str                             | to_publish: Str {
+  set_one        | "set page.src '$price' £52 b -o page.src"  | "page.src --into pages"
+  set_both       | "set page.src '$price' £52 g -o page.src"  | "page.src --into ./pages/"
+  retire         | "retire page.src a -o page.src"            | "page.src --into pages"
+  replace        | "fold editions.csv copies -o page.src"     | "page.src --into pages"
+  branch         | "set page.src '$price' £52 g -o other.src" | "other.src --into pages"
+}
+
+fn yearly_page(name: Str, price: Str) -> (Text, Text) { (name, "A year costs {price}.\n") }
+
+fn pages_after(correction: Correction) -> List<(Text, Text)> {
+  match correction {
+    :set_one => [yearly_page("a", "£48"), yearly_page("b", "£52")]
+    :set_both | :branch => [yearly_page("a", "£52"), yearly_page("b", "£52")]
+    :retire => [yearly_page("b", "£48")]
+    :replace => copies
   }
-}
-
-test "a publish that's held up doesn't put the old price back" with scenarios {
-  operation = each(1..=60)
-  with_tool(() => {
-    write_file("page.src", yearly_source)
-    (earlier, later) = sim.pause_at_file_operation(
-      operation,
-      5s,
-      () => run_command("publish page.src --into pages"),
-      _ => {
-        expect run_command("set page.src '$price' £52 g -o page.src") == CommandResult {}
-        run_command("publish page.src --into ./pages/")
-      },
-    )
-
-    // That's more operations than there are, so none is left out.
-    if operation == 60 { expect later is none }
-    expect earlier == CommandResult {}
-    if later is some(outcome) {
-      expect outcome == CommandResult {}
-      expect_pages_at("£52")
-    }
-  })
-}
-
-// What an editor does before she publishes again, and the source that she then publishes.
-table Correction | arguments: Str                             | source: Str {
-  set            | "set page.src '$price' £52 b -o page.src"  | "page.src"
-  retire         | "retire page.src a -o page.src"            | "page.src"
-  replace        | "fold editions.csv copies -o page.src"     | "page.src"
-  branch         | "set page.src '$price' £52 g -o other.src" | "other.src"
 }
 
 test "the later publish's pages stay, wherever the earlier one is paused or killed" with scenarios {
@@ -1031,7 +1008,7 @@ test "the later publish's pages stay, wherever the earlier one is paused or kill
   with_tool(() => {
     write_file("page.src", yearly_source)
     if has_folder { write_file("pages/retired.txt", "Old.") }
-    (_, later) = sim.pause_at_file_operation(
+    (outcome, later) = sim.pause_at_file_operation(
       operation,
       5s,
       () => run_command("publish page.src --into pages"),
@@ -1039,19 +1016,19 @@ test "the later publish's pages stay, wherever the earlier one is paused or kill
         has_begun = read_file("pages/a.txt") is not none
         if is_killed { sim.kill(earlier) }
         expect run_command(correction.arguments) == CommandResult {}
-        expect run_command("publish {correction.source} --into pages") == CommandResult {}
+        expect run_command("publish {correction.to_publish}") == CommandResult {}
         has_begun
       },
     )
 
+    // That's more operations than there are, so none is left out.
+    if operation == 60 { expect later is none }
+    if not is_killed { expect outcome == CommandResult {} }
+
     // Of two sources, either may go first until one has begun.
     has_begun = later else return
     if correction is :branch and not (has_begun or is_killed) { return }
-
-    source = reader.parse(read_file(correction.source) else panic("it was published"))
-    for edition in source.roster.editions {
-      expect read_file("pages/{edition.name()}.txt") == source.expand(edition)
-    }
+    for (name, text) in pages_after(correction) { expect read_file("pages/{name}.txt") == text }
   })
 }
 
