@@ -1,4 +1,5 @@
-// These tests run the real main on a simulated machine.
+// The tests here and in commands/ run the real main on a simulated machine. This file has what they
+// share, and the tests that are about more than one command.
 import sim
 import tasks
 import server/scenarios {
@@ -7,7 +8,7 @@ import server/scenarios {
 }
 import ./helpers { page }
 
-const table_text = """
+pub const table_text = """
   edition,title,country
   garden-uk,garden,uk
   garden-us,garden,us
@@ -15,7 +16,7 @@ const table_text = """
 
   """
 
-const source_text = table_text + """
+pub const source_text = table_text + """
   ---
   Subscribe today. \{if country = us}Pay $6.\{else}Pay £5.\{end}
   \{if title = yachts}
@@ -24,14 +25,27 @@ const source_text = table_text + """
 
   """
 
-const copies: List<(Text, Text)> = [
+pub const copies: List<(Text, Text)> = [
   ("garden-uk", "Subscribe today. Pay £5.\n"),
   ("garden-us", "Subscribe today. Pay $6.\n"),
   ("yachts-uk", "Subscribe today. Pay £5.\nAhoy!\n"),
 ]
 
-fn with_tool(scene: fn()) {
-  scenarios.run(main, autostart: false, () => {
+pub const garden_source = """
+  edition,title,country
+  garden-uk,garden,uk
+  garden-us,garden,us
+  ---
+  Subscribe today. \{if country = uk}Pay £5.\{else}Pay $6.\{end}
+
+  """
+
+pub const listed_source = source_text.replace("country = us", "edition = garden-us")
+
+pub fn on_empty_machine(scene: fn()) { scenarios.run(main, autostart: false, scene) }
+
+pub fn with_tool(scene: fn()) {
+  on_empty_machine(() => {
     write_file("page.src", source_text)
     write_file("editions.csv", table_text)
     write_file("new.csv", "edition,title,country\ngarden-ie,garden,ie\n")
@@ -41,11 +55,13 @@ fn with_tool(scene: fn()) {
   })
 }
 
-fn refused(message: Str) -> CommandResult {
+pub fn refused(message: Str) -> CommandResult {
   CommandResult { exit_code: 1, stderr: "editions: {message}\n" }
 }
 
-fn unreadable(message: Str) -> CommandResult { CommandResult { ..refused(message), exit_code: 2 } }
+pub fn unreadable(message: Str) -> CommandResult {
+  CommandResult { ..refused(message), exit_code: 2 }
+}
 
 test "fold prints or saves a source" with scenarios {
   with_tool(() => {
@@ -98,21 +114,6 @@ test "expand drops a line that has only an empty tag, unless that's beside anoth
   })
 }
 
-test "publish writes every edition" with scenarios {
-  with_tool(() => {
-    expect run_command("publish page.src --into site/pages --extension html") == CommandResult {}
-    for (name, text) in copies { expect read_file("site/pages/{name}.html") == text }
-  })
-}
-
-test "publish leaves a retired edition's page" with scenarios {
-  with_tool(() => {
-    write_file("pages/retired.txt", "Old.")
-    expect run_command("publish page.src --into pages") == CommandResult {}
-    expect read_file("pages/retired.txt") == "Old."
-  })
-}
-
 test "expand and publish never write over the source" with scenarios {
   with_tool(() => {
     write_file("yachts-uk.txt", source_text)
@@ -142,15 +143,6 @@ test "a reader that goes away ends the tool with 141" with scenarios {
     expect process.wait_for_exit(1m) == 141
   })
 }
-
-const garden_source = """
-  edition,title,country
-  garden-uk,garden,uk
-  garden-us,garden,us
-  ---
-  Subscribe today. \{if country = uk}Pay £5.\{else}Pay $6.\{end}
-
-  """
 
 test "retire takes a title, an edition or a condition" with scenarios {
   choice = each("yachts", "yachts-uk", "--where 'title != garden'", "yachts yachts-uk")
@@ -228,8 +220,6 @@ test "an empty name isn't the title of the editions that have none" with scenari
       == "edition,title\nb,t\n---\nHi"
   })
 }
-
-const listed_source = source_text.replace("country = us", "edition = garden-us")
 
 test "simplify rewrites a list as a test on a trait" with scenarios {
   with_tool(() => {
@@ -390,16 +380,6 @@ test "three commands at once act as if they ran in some order" (commands: [Use; 
   })
 }
 
-test "publish doesn't write over a source that's being rewritten" with scenarios {
-  with_tool(() => {
-    write_file("garden-uk.txt", source_text)
-    check_concurrent(
-      "publish garden-uk.txt --into .",
-      "retire garden-uk.txt yachts -o garden-uk.txt",
-    )
-  })
-}
-
 fn replacements() -> List<Text> {
   Use.all.filter(it => it.replaces).map(it => copy it.arguments)
 }
@@ -424,19 +404,6 @@ test "whatever fails, every command leaves the old source or the new, byte for b
 test "whatever fails, a first source is whole or isn't there" with scenarios {
   command = each("fold editions.csv copies", "retire page.src yachts")
   with_tool(() => check_all_or_nothing("{command} -o new.src"))
-}
-
-test "whatever fails, each published page is the old one or the new one" with scenarios {
-  with_tool(() => {
-    for (name, _) in copies { write_file("pages/{name}.txt", "Old.") }
-    outcome = simulate(() => run_command("publish page.src --into pages"))
-    for (name, text) in copies {
-      page = read_file("pages/{name}.txt")
-      expect page == text or (page == "Old." and outcome.exit_code != 0)
-    }
-
-    expect read_file("page.src") == source_text
-  })
 }
 
 test "a source that was saved stays, though a third run is killed beside it" with scenarios {
@@ -530,7 +497,7 @@ fn expect_source_of(editions: [Kept]) {
 
 test "through any changes, each edition keeps its own traits and text" (steps: Steps)
     with scenarios {
-  scenarios.run(main, autostart: false, () => {
+  on_empty_machine(() => {
     var editions: List<Kept> = [
       Kept { magazine: :ab, text: "Subscribe today. Pay $6." },
       Kept { magazine: :b, text: "Subscribe today. Pay £5." },
@@ -961,7 +928,7 @@ test "set names just the editions that show an old value as plain text" (
     }
   }
 
-  scenarios.run(main, autostart: false, () => {
+  on_empty_machine(() => {
     write_file("page.src", "{top}last,,4\n---\n{body}")
     expect run_command("set page.src '$price' '{price.text}' {chosen} -o page.src")
       == CommandResult { stderr: names.map((value, it) => warning(value, it.join(", "))).join("") }
@@ -974,70 +941,5 @@ test "set doesn't warn of a trait, or of a change that wasn't saved" with scenar
     write_file("page.src", crossed_source)
     expect run_command("set page.src '$price' £52 a -o missing/page.src")
       == unreadable(`"missing/page.src": no such file or folder`)
-  })
-}
-
-// ## Publishing beside other commands
-
-const yearly_source = "edition,title,$price\na,g,£48\nb,g,£48\n---\nA year costs \{$price}.\n"
-
-// What an editor does before she publishes again, and what she then gives to `publish`.
-table Correction | arguments: Str                             | to_publish: Str {
-  set_one        | "set page.src '$price' £52 b -o page.src"  | "page.src --into pages"
-  set_both       | "set page.src '$price' £52 g -o page.src"  | "page.src --into ./pages/"
-  retire         | "retire page.src a -o page.src"            | "page.src --into pages"
-  replace        | "fold editions.csv copies -o page.src"     | "page.src --into pages"
-  branch         | "set page.src '$price' £52 g -o other.src" | "other.src --into pages"
-}
-
-fn yearly_page(name: Str, price: Str) -> (Text, Text) { (name, "A year costs {price}.\n") }
-
-fn pages_after(correction: Correction) -> List<(Text, Text)> {
-  match correction {
-    :set_one => [yearly_page("a", "£48"), yearly_page("b", "£52")]
-    :set_both | :branch => [yearly_page("a", "£52"), yearly_page("b", "£52")]
-    :retire => [yearly_page("b", "£48")]
-    :replace => copies
-  }
-}
-
-test "the later publish's pages stay, wherever the earlier one is paused or killed" with scenarios {
-  set_time_limit(120s)
-  (correction, operation) = (each(Correction.all), each(1..=60))
-  (has_folder, is_killed) = (each(false, true), each(false, true))
-  with_tool(() => {
-    write_file("page.src", yearly_source)
-    if has_folder { write_file("pages/retired.txt", "Old.") }
-    (outcome, later) = sim.pause_at_file_operation(
-      operation,
-      5s,
-      () => run_command("publish page.src --into pages"),
-      earlier => {
-        has_begun = read_file("pages/a.txt") is not none
-        if is_killed { sim.kill(earlier) }
-        expect run_command(correction.arguments) == CommandResult {}
-        expect run_command("publish {correction.to_publish}") == CommandResult {}
-        has_begun
-      },
-    )
-
-    // That's more operations than there are, so none is left out.
-    if operation == 60 { expect later is none }
-    if not is_killed { expect outcome == CommandResult {} }
-
-    // Of two sources, either may go first until one has begun.
-    has_begun = later else return
-    if correction is :branch and not (has_begun or is_killed) { return }
-    for (name, text) in pages_after(correction) { expect read_file("pages/{name}.txt") == text }
-  })
-}
-
-test "a publish that's refused makes no folder" with scenarios {
-  with_tool(() => {
-    write_file("broken.src", table_text)
-    expect run_command("publish broken.src --into pages").exit_code == 1
-    write_file("pages", "A file can have that name.")
-    expect run_command("publish broken.src --into pages").exit_code == 1
-    expect run_command("publish page.src --into pages").exit_code == 2
   })
 }
