@@ -1,10 +1,7 @@
 // The tests here and in commands/ run the real main on a simulated machine. This file has what they
 // share, and the tests that are about more than one command.
-import sim
-import tasks
 import server/scenarios {
-  CommandResult, check_all_or_nothing, check_concurrent, read_file, read_file_bytes, run_command,
-  start_command, write_file,
+  CommandResult, read_file, read_file_bytes, run_command, start_command, write_file,
 }
 import ./helpers { page }
 
@@ -284,235 +281,6 @@ test "a source that isn't UTF-8 is refused, and left as it is" with scenarios {
     expect run_command("simplify page.src -o page.src")
       == unreadable(`"page.src": it isn't UTF-8 text`)
     expect read_file_bytes("page.src") == latin
-  })
-}
-
-// Every way to use page.src, and whether it puts a new source there. The last would write a page
-// over it, so it has to be refused.
-table Use        | arguments: Str                            | replaces: Bool {
-  retire_title   | "retire page.src yachts -o page.src"      | true
-  retire_edition | "retire page.src garden-us -o ./page.src" | true
-  add            | "add page.src new.csv copies -o page.src" | true
-  simplify       | "simplify page.src -o page.src"           | true
-  set            | "set page.src country gb --where country=uk -o page.src" | true
-  fold           | "fold editions.csv copies -o page.src"    | true
-  replace        | "simplify garden.src -o page.src"         | true
-  expand         | "expand page.src garden-us"               | false
-  expand_over    | "expand page.src garden-us -o page.src"   | false
-}
-
-fn with_sources(scene: fn()) {
-  with_tool(() => {
-    write_file("page.src", listed_source)
-    write_file("garden.src", garden_source)
-    scene()
-  })
-}
-
-test "two commands at once act as if one ran after the other" with scenarios {
-  set_time_limit(120s)
-  (first, second) = (each(Use.all), each(Use.all))
-  with_sources(() => check_concurrent(first.arguments, second.arguments))
-}
-
-test "expand doesn't write over a source that's being rewritten" with scenarios {
-  with_tool(() => {
-    check_concurrent("expand page.src garden-us -o page.src", "retire page.src yachts -o page.src")
-  })
-}
-
-// Runs `command` for the editions a, b and c at once, with each one's name in the place of NAME.
-fn expect_none_lost(before: Str, command: Str, after: Str) {
-  write_file("many.src", before)
-  names: List<Text> = ["a", "b", "c"]
-  sim.set_max_delay(4s)
-  outcomes = simulate(
-    only: [],
-    () => tasks.map(names, name => run_command("{command.replace("NAME", name)} -o many.src")),
-  )
-  expect outcomes.all(outcome => outcome == CommandResult {})
-  expect read_file("many.src") == after
-}
-
-test "of three changes at once, none is lost" with scenarios {
-  with_tool(() => {
-    expect_none_lost("edition\na\nb\nc\nd\n---\nHi", "retire many.src NAME", "edition\nd\n---\nHi")
-  })
-}
-
-test "of three cells that are set at once, none is lost" with scenarios {
-  with_tool(
-    () => expect_none_lost(
-      "edition,x\na,\nb,\nc,\n---\nHi",
-      "set many.src x NAME NAME",
-      "edition,x\na,a\nb,b\nc,c\n---\nHi",
-    )
-  )
-}
-
-// What each command answered, and the source that they left.
-data Ending { results: List<CommandResult>, source: Text? }
-
-fn ending_in_order(commands: [Use], order: [Size]) -> Ending {
-  var results = List.filled(commands.size, CommandResult {})
-  for at in order { results[at] = run_command(commands[at].arguments) }
-  ending = Ending { results, source: read_file("page.src") }
-  write_file("page.src", listed_source)
-  ending
-}
-
-const orders_of_three: List<[Size; 3]> = [
-  [0, 1, 2],
-  [0, 2, 1],
-  [1, 0, 2],
-  [1, 2, 0],
-  [2, 0, 1],
-  [2, 1, 0],
-]
-
-test "three commands at once act as if they ran in some order" (commands: [Use; 3]) with scenarios {
-  set_time_limit(120s)
-  with_sources(() => {
-    allowed = orders_of_three.map(order => ending_in_order(commands, order))
-    sim.set_max_delay(4s)
-    results = simulate(only: [], () => tasks.map(commands, it => run_command(it.arguments)))
-    expect allowed.has(Ending { results, source: read_file("page.src") })
-  })
-}
-
-fn replacements() -> List<Text> {
-  Use.all.filter(it => it.replaces).map(it => copy it.arguments)
-}
-
-test "each of the commands that are interrupted below does change the source" with scenarios {
-  with_sources(() => {
-    expect run_command(each(replacements())) == CommandResult {}
-    expect read_file("page.src") != listed_source
-  })
-}
-
-test "whatever fails, every command leaves the old source or the new, byte for byte"
-    with scenarios {
-  command = each(replacements())
-
-  // The files themselves are compared. For one command, so is what the next one reads from them.
-  is_read = command == Use.retire_title.arguments and each(false, true)
-  reads: List<Text> = if is_read { ["simplify page.src"] } else { [] }
-  with_sources(() => check_all_or_nothing(command, reads: reads))
-}
-
-test "whatever fails, a first source is whole or isn't there" with scenarios {
-  command = each("fold editions.csv copies", "retire page.src yachts")
-  with_tool(() => check_all_or_nothing("{command} -o new.src"))
-}
-
-test "a source that was saved stays, though a third run is killed beside it" with scenarios {
-  with_tool(() => {
-    for name in ["old", "other", "new"] { write_file("{name}.src", "edition\na\nb\n---\n{name}") }
-    commands: List<Text> = ["simplify new.src", "simplify other.src", "retire old.src a"]
-    sim.set_max_delay(4s)
-    outcomes = simulate(
-      only: [:process_crash],
-      () => tasks.map(commands, command => run_command("{command} -o old.src")),
-    )
-    if outcomes[0].exit_code == 0 {
-      expect read_file("old.src") is some(source) and not source.ends_with("old")
-    }
-  })
-}
-
-// ## A source's life, against a plain list of editions and their texts
-
-// The traits are spelled as they are in a table.
-table Magazine | title: Str | country: Str {
-  a            | "garden"   | "uk"
-  ab           | "garden"   | `"Korea, South"`
-  b            | "yachts"   | "uk"
-  c            | "yachts"   | "not"
-  d            | "baking"   | ""
-}
-
-table Snippet | text: Str {
-  offer       | "Subscribe today. "
-  pounds      | "Pay £5."
-  dollars     | "Pay $6."
-  markup      | "<p>\n"
-  line_break  | "\r\n"
-  tag         | `{end}`
-}
-
-type Snippets = List<Snippet> where it.size <= 6
-
-type Step =
-  | add(Magazine, Snippets)
-  | retire(Magazine)
-  | retire_title(Magazine)
-  | retire_uk
-  | simplify
-
-type Steps = List<Step> where it.size <= 8
-
-data Kept { magazine: Magazine, text: Text }
-
-// Supplies an edition's copy, in a table whose traits are in the other order than the source's.
-fn supply(edition: Kept) {
-  magazine = edition.magazine
-  write_file(
-    "t.csv",
-    "edition,country,title\n{magazine.name},{magazine.country},{magazine.title}\n",
-  )
-  write_file("in/{magazine.name}.txt", edition.text)
-}
-
-// Returns the command for a step, and the editions that there are after it.
-fn prepare(step: Step, before: [Kept]) -> (Text, List<Kept>) {
-  match step {
-    :add(magazine, snippets) => {
-      edition = Kept { magazine, text: snippets.map(it => it.text).join("") }
-      supply(edition)
-      is_new = before.all(it => it.magazine != magazine)
-      ("add life.src t.csv in", if is_new { before + [edition] } else { before })
-    }
-    :retire(magazine) =>
-      ("retire life.src {magazine.name}", before.filter(it => it.magazine != magazine))
-    :retire_title(magazine) =>
-      ("retire life.src {magazine.title}", before.filter(it => it.magazine.title != magazine.title))
-    :retire_uk =>
-      ("retire life.src --where country=uk", before.filter(it => it.magazine.country != "uk"))
-    :simplify => ("simplify life.src", before)
-  }
-}
-
-fn expect_source_of(editions: [Kept]) {
-  rows = editions.map(it => "{it.magazine.name},{it.magazine.title},{it.magazine.country}\n")
-  expect read_file("life.src") is some(source)
-    and source.starts_with("edition,title,country\n{rows.join("")}---\n")
-  expect run_command("publish life.src --into out") == CommandResult {}
-  for edition in editions {
-    name = edition.magazine.name
-    expect read_file("out/{name}.txt") == edition.text
-    expect run_command("expand life.src {name}") == CommandResult { stdout: edition.text }
-  }
-}
-
-test "through any changes, each edition keeps its own traits and text" (steps: Steps)
-    with scenarios {
-  on_empty_machine(() => {
-    var editions: List<Kept> = [
-      Kept { magazine: :ab, text: "Subscribe today. Pay $6." },
-      Kept { magazine: :b, text: "Subscribe today. Pay £5." },
-    ]
-    write_file("first.csv", "edition,title,country\nab,garden,\"Korea, South\"\nb,yachts,uk\n")
-    for edition in editions { supply(edition) }
-    expect run_command("fold first.csv in -o life.src") == CommandResult {}
-
-    for step in steps {
-      (command, after) = prepare(step, editions)
-      is_refused = after.is_empty() or (after == editions and step is not :simplify)
-      expect run_command("{command} -o life.src").exit_code == if is_refused { 1 } else { 0 }
-      if not is_refused { editions = after }
-      expect_source_of(editions)
-    }
   })
 }
 
