@@ -3,6 +3,11 @@ import ./helpers { magazines, page }
 
 const header = "edition,country\na,uk\nb,us\nc,ie\n---\n"
 
+// `top` is a table and its line of `---`. Returns what `fold` writes below that.
+fn folded(top: Str, copies: [Text]) -> Text {
+  fold(reader.parse(top).roster, copies).trim_prefix(top)
+}
+
 test "the check refuses a wrong text, a wrong table and a branch that nobody reaches" {
   editions = reader.parse(header).roster
   copies = ["A", "B", "B"].map(text => Tagged { text })
@@ -244,26 +249,22 @@ const heading_twice = page(
     + `{if format = print}/<h2>Cancel at any time</h2>/{end}`
 )
 
-fn folded(paper: Str, web: Str) -> Text {
-  fold(reader.parse(paper_and_web).roster, [paper, web]).trim_prefix(paper_and_web)
-}
-
 test "a shared paragraph is written once, though its tags could be paired with others" {
   paper = page("<p>/Delivery is free./</p>/<p>/Cancel at any time./</p>")
   web = page("<p>/Cancel at any time./</p>/<p>/Read it in the app./</p>")
-  expect folded(paper, web).count("Cancel at any time.") == 1
-  expect folded(web, paper).count("Cancel at any time.") == 1
+  expect folded(paper_and_web, [paper, web]).count("Cancel at any time.") == 1
+  expect folded(paper_and_web, [web, paper]).count("Cancel at any time.") == 1
 }
 
 test "repeated markup gives way to a shared heading" {
-  expect folded(paper_copy, web_copy) == heading_once
+  expect folded(paper_and_web, [paper_copy, web_copy]) == heading_once
 }
 
 test "dividers give way to a shared sentence" {
-  expect folded(
+  expect folded(paper_and_web, [
     page("Delivery is free./* * */You get a canvas bag./* * */Cancel at any time."),
     page("Cancel at any time./* * */Read it in the app./* * */Back issues are included."),
-  )
+  ])
     == page(
       `{if format = print}/Delivery is free./* * */You get a canvas bag./* * */{end}/`
         + `Cancel at any time./`
@@ -289,10 +290,10 @@ test "retiring mends a heading that's written twice" {
 }
 
 test "markup that isn't in the way is shared" {
-  expect folded(
+  expect folded(paper_and_web, [
     page("<p>/Subscribe today./</p>/<p>/Delivery is free./</p>/<p>/Thank you./</p>"),
     page("<p>/Subscribe today./</p>/<p>/Read it in the app./</p>/<p>/Thank you./</p>"),
-  )
+  ])
     == page(
       `<p>/Subscribe today./</p>/`
         + `<p>/{if format = print}/Delivery is free./{else}/Read it in the app./{end}/</p>/`
@@ -301,13 +302,15 @@ test "markup that isn't in the way is shared" {
 }
 
 test "a sentence whose order is disputed is still shared before markup is" {
-  written = folded(page("<p>/A./</p>/<p>/B./</p>"), page("<p>/B./</p>/<p>/A./</p>"))
+  written =
+    folded(paper_and_web, [page("<p>/A./</p>/<p>/B./</p>"), page("<p>/B./</p>/<p>/A./</p>")])
   expect written.count("A.") + written.count("B.") == 3
 }
 
 test "the markup between two shared sentences is all shared" {
   gap = "/</div>/</div>/<div>/<div>/"
-  written = folded(page("D.{gap}A.{gap}B.{gap}C."), page("A.{gap}B.{gap}C.{gap}R."))
+  written =
+    folded(paper_and_web, [page("D.{gap}A.{gap}B.{gap}C."), page("A.{gap}B.{gap}C.{gap}R.")])
   expect written.contains(page("A.{gap}B.{gap}C."))
 }
 
@@ -369,20 +372,15 @@ fn header_for(countries: [Text]) -> Text {
   "edition,country\n" + countries.map(country => "{country},{country}\n").join("") + "---\n"
 }
 
-fn folded_for(countries: [Text], copies: [Text]) -> Text {
-  top = header_for(countries)
-  fold(reader.parse(top).roster, copies).trim_prefix(top)
-}
-
 test "the sentence after a German quotation is written once" {
-  expect folded_for(
-    ["de", "at"],
-    ["„Die beste Zeitschrift.“ Jetzt abonnieren.\n", "„Ein Genuss.“ Jetzt abonnieren.\n"],
-  ) == page(`{if country = de}„Die beste Zeitschrift.“{else}„Ein Genuss.“{end} Jetzt abonnieren.`)
-  expect folded_for(
-    ["de", "at"],
-    ["»Toll.« Jetzt abonnieren. »Ein Genuss.«\n", "Jetzt abonnieren. Danke.\n"],
-  )
+  expect folded(header_for(["de", "at"]), [
+    "„Die beste Zeitschrift.“ Jetzt abonnieren.\n",
+    "„Ein Genuss.“ Jetzt abonnieren.\n",
+  ]) == page(`{if country = de}„Die beste Zeitschrift.“{else}„Ein Genuss.“{end} Jetzt abonnieren.`)
+  expect folded(header_for(["de", "at"]), [
+    "»Toll.« Jetzt abonnieren. »Ein Genuss.«\n",
+    "Jetzt abonnieren. Danke.\n",
+  ])
     == page(
       `{if country = de}»Toll.« {end}Jetzt abonnieren. `
         + `{if country = de}»Ein Genuss.«{else}Danke.{end}`
@@ -390,7 +388,7 @@ test "the sentence after a German quotation is written once" {
 }
 
 test "the sentence after a French quotation is written once" {
-  expect folded_for(["fr", "be"], ["« Un régal ! » Abonnez-vous.\n", "Abonnez-vous.\n"])
+  expect folded(header_for(["fr", "be"]), ["« Un régal ! » Abonnez-vous.\n", "Abonnez-vous.\n"])
     == page(`{if country = fr}« Un régal ! » {end}Abonnez-vous.`)
 }
 
@@ -421,13 +419,10 @@ test "a tag between a stop and its » counts as put there by hand" {
 }
 
 test "a sentence goes on after a quotation if a small letter comes next" {
-  expect folded_for(
-    ["fr", "be"],
-    [
-      "« Lisez-le. Un régal ! » dit le jury. Merci.\n",
-      "« Lisez-le. Superbe ! » dit le jury. Merci.\n",
-    ],
-  )
+  expect folded(header_for(["fr", "be"]), [
+    "« Lisez-le. Un régal ! » dit le jury. Merci.\n",
+    "« Lisez-le. Superbe ! » dit le jury. Merci.\n",
+  ])
     == page(
       `« Lisez-le. {if country = fr}Un régal ! » dit le jury.`
         + `{else}Superbe ! » dit le jury.{end} Merci.`
@@ -435,9 +430,11 @@ test "a sentence goes on after a quotation if a small letter comes next" {
 }
 
 test "a mark that closes no quotation begins the next sentence" {
-  expect folded_for(["uk", "us"], ["Subscribe today. » Read more\n", "Subscribe today. Call us.\n"])
-    == page(`Subscribe today. {if country = uk}» Read more{else}Call us.{end}`)
-  expect folded_for(["cn", "sg"], ["欢迎订阅。“很好。”\n", "欢迎订阅。谢谢。\n"])
+  expect folded(header_for(["uk", "us"]), [
+    "Subscribe today. » Read more\n",
+    "Subscribe today. Call us.\n",
+  ]) == page(`Subscribe today. {if country = uk}» Read more{else}Call us.{end}`)
+  expect folded(header_for(["cn", "sg"]), ["欢迎订阅。“很好。”\n", "欢迎订阅。谢谢。\n"])
     == page(`欢迎订阅。{if country = cn}“很好。”{else}谢谢。{end}`)
 }
 
@@ -480,19 +477,15 @@ test "retiring keeps the tags and the plain text of the last edition" {
     == top + "---\n" + page(`{$name}/Get {$name} for {$price}./Postage is £5.`)
 }
 
-fn folded_under(top: Str, copies: [Text]) -> Text {
-  fold(roster.parse(top), copies).trim_prefix(top + "---\n")
-}
-
 test "sentences that differ only in their values are written once" {
   top = page(
     "edition,title,country,$name,$price,$phone/"
       + "garden-uk,garden,uk,Garden Monthly,£48,0800 111 222/"
       + "garden-ie,garden,ie,Garden Monthly,€55,1800 333 444/"
       + "which-uk,which,uk,Which? Gardening,£54,0800 111 222/"
-      + "which-ie,which,ie,Which? Gardening,€60,"
+      + "which-ie,which,ie,Which? Gardening,€60,/---"
   )
-  expect folded_under(top, [
+  expect folded(top, [
     page(
       "Garden Monthly/Get Garden Monthly for £48. Cancel at any time. Call 0800 111 222 for help."
     ),
@@ -511,12 +504,12 @@ test "sentences that differ only in their values are written once" {
 }
 
 test "values are found in sentences that nobody shares" {
-  top = page("edition,$name,$app,$price,$renewal,$issues/uk,Garden,Garden Plus,£4,£4,12")
+  top = page("edition,$name,$app,$price,$renewal,$issues/uk,Garden,Garden Plus,£4,£4,12/---")
   text = page(
     "Garden, for Gardeners: read Garden Plus or MyGarden./Pay £4, not £48 or £4.99. Renew at £4./"
       + `Get 12 issues, 112 pages and 3,12 kg. Keep {$price} and garden.`
   )
-  expect folded_under(top, [text]) == page(
+  expect folded(top, [text]) == page(
     `{$name}, for Gardeners: read {$app} or MyGarden./`
       + `Pay {$price}, not £48 or £4.99. Renew at {$price}./`
       + `Get {$issues} issues, 112 pages and 3,12 kg. Keep {{$price} and garden.`
@@ -526,10 +519,10 @@ test "values are found in sentences that nobody shares" {
 test "a coincidence stays plain, and is written once" {
   top = page(
     "edition,title,$name,$price/garden,garden,Garden Monthly,£5/"
-      + "which,which,Which? Gardening,£5/yachts,yachts,Yachts,£7"
+      + "which,which,Which? Gardening,£5/yachts,yachts,Yachts,£7/---"
   )
   common = "Postage is £5./Also try Garden Monthly./We own Which? Gardening too."
-  expect folded_under(top, [
+  expect folded(top, [
     page("Get Garden Monthly for £5./{common}/A gift costs £5 with Garden Monthly."),
     page("Get Which? Gardening for £5./{common}/A gift costs £5 with Which? Gardening."),
     page("Get Yachts for £7./{common}"),
@@ -542,10 +535,10 @@ test "a coincidence stays plain, and is written once" {
 }
 
 test "a sentence may end before a value that begins with a small letter, but not at its stop" {
-  top = page("edition,$name/a,iGarden/b,Hello!")
-  expect folded_under(top, ["Hi. iGarden is here.", "Yes. Hello! is here."])
+  top = page("edition,$name/a,iGarden/b,Hello!/---")
+  expect folded(top, ["Hi. iGarden is here.", "Yes. Hello! is here."])
     == `{if edition = a}Hi.{else}Yes.{end} {$name} is here.`
-  expect folded_under(top, ["Read iGarden. Buy it.", "Read Hello! Buy it."])
+  expect folded(top, ["Read iGarden. Buy it.", "Read Hello! Buy it."])
     == `{if edition = a}Read {$name}. Buy it.{else}Read {$name} Buy it.{end}`
 }
 

@@ -50,10 +50,29 @@ fn source_of(lines: [Passage], count: Size, top: fn([Size]) -> Text = table_of) 
 }
 
 // Adds the editions that the source doesn't have yet.
-fn add_rest(source: Source, copies: [Text]) -> Text {
+fn add_rest(source: Source, copies: [Text], top: fn([Size]) -> Text = table_of) -> Text {
   count = source.roster.editions.size
-  newcomers = roster.parse(table_of(List.filled_by(copies.size - count, at => count + at)))
+  newcomers = roster.parse(top(List.filled_by(copies.size - count, at => count + at)))
   folding.add(source, newcomers, copies[count..])
+}
+
+// The sources that each command makes of the lines, for the first `count` editions. `retire` drops
+// the rows in `leaving`, and `add` starts from each smaller number of editions.
+fn rewritten(
+  lines: [Passage],
+  count: Size,
+  leaving: [Size],
+  top: fn([Size]) -> Text = table_of,
+) -> List<Text> {
+  source = source_of(lines, count, top)
+  copies = source.copies()
+  var results: List<Text> = [folding.fold(source.roster, copies), folding.simplify(source)]
+  results.push(folding.retire(source, BitSet.of(leaving)) else panic("some edition is left"))
+  for earlier in 1..count {
+    results.push(add_rest(source_of(lines, earlier, top), copies, top))
+  }
+
+  results
 }
 
 // Returns the sentences that no edition repeats, and whose order among those is agreed.
@@ -162,15 +181,11 @@ test "an agreed single sentence is written once after any quotation" (seed: u64)
     unwrapped.extend([Passage { ..line, text: quotation }, line])
   }
 
-  source = source_of(lines, edition_count)
-  copies = source.copies()
-  var results: List<Text> = [folding.fold(source.roster, copies), folding.simplify(source)]
-  for count in 1..edition_count { results.push(add_rest(source_of(lines, count), copies)) }
-  results.push(folding.retire(source, BitSet.of([3])) else panic("three editions are left"))
+  copies = source_of(lines, edition_count).copies()
 
   // With a line for each sentence, nothing depends on finding where they end.
   plain = source_of(unwrapped, edition_count).copies()
-  for written in results {
+  for written in rewritten(lines, edition_count, leaving: [3]) {
     after = reader.parse(written)
     count = after.roster.editions.size
     expect after.copies() == copies[..count]
@@ -253,14 +268,9 @@ test "markup that's split in some places is shared wherever it can be" (seed: u6
     if line.text == "<p>" and rng.below(3) == 0 { line.text = `<p{if side != even}re{end}>` }
   }
 
-  source = source_of(lines, edition_count)
-  var results: List<Text> = [folding.simplify(source)]
-  results.push(folding.retire(source, BitSet.of([1, 3])) else panic("two editions are left"))
-  for count in 1..edition_count {
-    results.push(add_rest(source_of(lines, count), source.copies()))
+  for written in rewritten(lines, edition_count, leaving: [1, 3]) {
+    expect needless_repeat(reader.parse(written)) is none
   }
-
-  for written in results { expect needless_repeat(reader.parse(written)) is none }
 }
 
 // Each name ends a sentence or has an end inside it, or would make the sentence before it run on.
@@ -278,17 +288,8 @@ test "an agreed single sentence is written once, whatever value its tag has" (se
     if words.has(line.text) { line.text = "Hi. \{$name} has {line.text}." }
   }
 
-  rows = List.filled_by(edition_count, row => Size(row))
-  source = source_of(lines, edition_count, valued_table)
-  copies = source.copies()
-  var results: List<Text> = [folding.fold(source.roster, copies), folding.simplify(source)]
-  results.push(folding.retire(source, BitSet.of([3])) else panic("three editions are left"))
-  for count in 1..edition_count {
-    newcomers = roster.parse(valued_table(rows[count..]))
-    results.push(folding.add(source_of(lines, count, valued_table), newcomers, copies[count..]))
-  }
-
-  for written in results {
+  copies = source_of(lines, edition_count, valued_table).copies()
+  for written in rewritten(lines, edition_count, leaving: [3], top: valued_table) {
     after = reader.parse(written)
     count = after.roster.editions.size
     expect after.copies() == copies[..count]
@@ -326,22 +327,6 @@ fn for_two_titles(
   both
 }
 
-// The sources that `simplify`, `retire` and `add` make for the first seven or eight editions.
-fn rewritten(lines: [Passage]) -> List<Text> {
-  source = source_of(lines, 2 * edition_count, twin_table)
-  rows = List.filled_by(2 * edition_count, row => Size(row))
-  var results: List<Text> = [folding.simplify(source)]
-  results.push(folding.retire(source, BitSet.of([7])) else panic("seven editions are left"))
-  for count in 1..rows.size {
-    newcomers = roster.parse(twin_table(rows[count..]))
-    results.push(
-      folding.add(source_of(lines, count, twin_table), newcomers, source.copies()[count..])
-    )
-  }
-
-  results
-}
-
 // Returns each run of words that an edition and its twin get from different places in the source.
 fn words_apart(written: Str) -> List<List<Text>> {
   source = reader.parse(written)
@@ -368,8 +353,7 @@ test "editions with the same text and tags take the same branches" (seed: u64) {
   plain = draw_lines(edit rng)
   lines =
     for_two_titles(plain, edit rng, text => if words.has(text) { "{text} \{$price}" } else { text })
-  source = source_of(lines, 2 * edition_count, twin_table)
-  for written in rewritten(lines) + [folding.fold(source.roster, source.copies())] {
+  for written in rewritten(lines, 2 * edition_count, leaving: [7], top: twin_table) {
     expect words_apart(written) == []
     expect not written.contains("title =") and not written.contains("title !=")
     for word in agreed_singles(source_of(plain, edition_count).copies()) {
@@ -401,7 +385,7 @@ test "twins whose sentences are split differently are apart only at or between t
   })
 
   before = source_of(lines, 2 * edition_count, twin_table)
-  for written in rewritten(lines) {
+  for written in rewritten(lines, 2 * edition_count, leaving: [7], top: twin_table) {
     for run in words_apart(written) { expect run[0].has('-') and run[run.size - 1].has('-') }
   }
 
