@@ -1,6 +1,7 @@
 #!/bin/sh
 # Runs each command of $PROGRAM on 500 editions of a page with 400 sentences.
 set -eu
+. "$(dirname "$0")/commands.sh"
 mkdir copies
 
 awk 'BEGIN {
@@ -22,15 +23,6 @@ awk 'BEGIN {
   }
 }'
 
-"$PROGRAM" fold old.csv copies -o page.src
-"$PROGRAM" add page.src new.csv copies -o page.src
-"$PROGRAM" simplify page.src -o page.src
-"$PROGRAM" publish page.src --into pages
-diff -r pages copies
-
-# No sentence is written twice.
-[ -z "$(grep -o 'Sentence [^.]*' page.src | sort | uniq -d)" ]
-
-"$PROGRAM" retire page.src t1 --where 'country = au' -o page.src
+run_commands 'country = au'
 "$PROGRAM" expand page.src t2-uk-print | cmp - copies/t2-uk-print.txt
 [ "$(grep -cw -e t1 -e au page.src)" = 0 ]

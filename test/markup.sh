@@ -1,6 +1,7 @@
 #!/bin/sh
 # Folds 500 editions of a page with up to 200 paragraphs, each inside the same tags, by $PROGRAM.
 set -eu
+. "$(dirname "$0")/commands.sh"
 mkdir copies
 
 awk 'BEGIN {
@@ -20,15 +21,4 @@ awk 'BEGIN {
   }
 }'
 
-expect_each_once() { [ -z "$(grep -o 'Sentence [^.]*' page.src | sort | uniq -d)" ]; }
-
-"$PROGRAM" fold old.csv copies -o page.src
-expect_each_once
-"$PROGRAM" add page.src new.csv copies -o page.src
-expect_each_once
-"$PROGRAM" simplify page.src -o page.src
-expect_each_once
-"$PROGRAM" publish page.src --into pages
-diff -r pages copies
-"$PROGRAM" retire page.src t1 --where 'region = r3' -o page.src
-expect_each_once
+run_commands 'region = r3'

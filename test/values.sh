@@ -1,6 +1,7 @@
 #!/bin/sh
 # Runs each command of $PROGRAM on 500 editions of a page with 400 sentences, most with a value.
 set -eu
+. "$(dirname "$0")/commands.sh"
 mkdir copies
 
 awk 'BEGIN {
@@ -22,22 +23,11 @@ awk 'BEGIN {
   }
 }'
 
-# No sentence is written twice, and no value is left in the text.
-expect_each_once() {
-  [ -z "$(grep -o 'Sentence [^.]*' page.src | sort | uniq -d)" ]
+expect_no_plain_value() {
   [ "$(sed '1,/^---$/d' page.src | grep -c -e Which -e £ -e 0800)" = 0 ]
 }
 
-"$PROGRAM" fold old.csv copies -o page.src
-expect_each_once
-"$PROGRAM" add page.src new.csv copies -o page.src
-expect_each_once
-"$PROGRAM" simplify page.src -o page.src
-expect_each_once
-"$PROGRAM" publish page.src --into pages
-diff -r pages copies
-"$PROGRAM" retire page.src t1 --where 'region = r3' -o page.src
-expect_each_once
+run_commands 'region = r3' expect_no_plain_value
 
 # A new price reaches its own edition, and no other.
 sed '/^t2-r1,/s/£21\.99/£25/' page.src > dearer.src
